@@ -1,0 +1,62 @@
+// The choice at the far gate, and how the evening ends.
+import ./history { Event, History }
+import ./subjects { Subject, Trouble }
+import ./talk { Statement, Trust, is_true, price }
+
+// With this much trust, a silence between you is a warm one.
+pub const warm_trust = 7
+
+// What you think happened, as far as you've made up your mind.
+pub data Guess {
+  person: Subject? = none,
+  place: Subject? = none,
+  time: Subject? = none,
+  trouble: Trouble? = none,
+}
+
+pub fn Guess.whole(self) -> Event? {
+  Event { person: try @person, place: try @place, time: try @time, trouble: try @trouble }
+}
+
+// To walk him around it, you only need to know which three subjects to leave alone.
+fn Guess.has_the_shape_of(self, event: Event) -> Bool {
+  @person == event.person and @place == event.place and @time == event.time
+}
+
+pub type Choice = name_it(Event) | walk_around(Guess)
+
+pub type Ending = told | too_soon | mistaken | understood | good_company | only_a_walk
+
+// `reply` is none if you kept silent, since then so does he.
+pub data Parting { choice: Choice, ending: Ending, reply: Statement? }
+
+pub fn part(history: History, choice: Choice, trust: Trust) -> Parting {
+  claim if result.reply is some(reply) {
+    is_true(history, reply) and (price(reply) else 0) <= trust
+  }
+
+  claim (result.ending == :told) == (choice == :name_it(history.event) and trust >= 9)
+
+  match choice {
+    :name_it(event) => {
+      reply = talk.reply_to_naming(history, event, trust)
+      Parting { choice, ending: ending_after(reply), reply }
+    }
+    :walk_around(guess) => {
+      ending = quiet_ending(trust >= warm_trust, guess.has_the_shape_of(history.event))
+      Parting { choice, ending, reply: none }
+    }
+  }
+}
+
+table ending_after(reply: Statement) -> Ending {
+  :story(_) => :told
+  :yes(_)   => :too_soon
+  else      => :mistaken
+}
+
+table quiet_ending(is_warm: Bool, knows: Bool) -> Ending {
+  true  | true  => :understood
+  true  | false => :good_company
+  false | _     => :only_a_walk
+}

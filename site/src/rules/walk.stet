@@ -1,0 +1,149 @@
+// One crossing of a bog: the steps taken, what was said at each, and the trust between you.
+import ./bog { Bog, Spot, are_neighbors, last_row, row }
+import ./ending { Choice, Parting }
+import ./history { Ground, History, Tie }
+import ./subjects { Subject }
+import ./talk { Statement, Trust, is_true, most_trust, price }
+
+// The light lasts for this many steps.
+pub const daylight = 15
+pub const first_trust = 2
+
+// What passed between you on one tussock.
+pub data Exchange {
+  spot: Spot,
+  subject: Subject,
+  ground: Ground,
+  answer: List<Statement>,
+  confidence: Statement?,
+  trust_before: Trust,
+  trust_after: Trust,
+}
+
+// He says nothing false, and nothing painful without the trust that it takes.
+spec fn may_say(history: History, statement: Statement, trust: Trust) -> Bool {
+  is_true(history, statement) and (price(statement) else 0) <= trust
+}
+
+spec fn is_faithful(history: History, exchange: Exchange) -> Bool {
+  exchange.ground == history.ground(exchange.subject)
+    and exchange.answer.size == (exchange.ground.links else 5)
+    and (every statement in exchange.answer { may_say(history, statement, 0) })
+    and (if exchange.confidence is some(fact) { may_say(history, fact, exchange.trust_before) })
+}
+
+pub type Walk {
+  pub readonly bog: Bog,
+  pub readonly exchanges: List<Exchange>,
+  pub readonly trust: Trust,
+  pub readonly parting: Parting?,
+}
+  claim every exchange in @exchanges { is_faithful(@bog.history, exchange) }
+  claim if @parting?.reply is some(reply) { may_say(@bog.history, reply, @trust) }
+
+  // There's always light enough left to reach the far side.
+  claim if @exchanges.last() is some(last) {
+    last_row - row(last.spot) <= daylight - @exchanges.size
+  }
+
+pub fn Walk.new(take bog: Bog) -> Walk {
+  Walk { bog, exchanges: [], trust: first_trust, parting: none }
+}
+
+// The tussock that you're on, which is none on the near bank.
+pub fn Walk.spot(self) -> Spot? { @exchanges.last()?.spot }
+
+pub fn Walk.light(self) -> Int { daylight - @exchanges.size }
+
+pub fn Walk.is_at_gate(self) -> Bool { @spot() is some(spot) and row(spot) == last_row }
+
+pub fn Walk.has_raised(self, subject: Subject) -> Bool {
+  @exchanges.any(exchange => exchange.subject == subject)
+}
+
+// The ties that he has mentioned, each of them once.
+pub fn Walk.heard_ties(self) -> List<Tie> {
+  claim every tie in result { @bog.history.ties.has(tie) }
+
+  var ties = List<Tie>()
+  for exchange in @exchanges {
+    for statement in exchange.answer {
+      if statement is :tie(tie) and not ties.has(tie) { ties.push(tie) }
+    }
+  }
+
+  ties
+}
+
+pub type Reach = open | underfoot | too_far | too_late | walk_over
+
+pub fn Walk.reach(self, to: Spot) -> Reach {
+  if @parting is not none { return :walk_over }
+  if @spot() == to { return :underfoot }
+  is_near = if @spot() is some(from) { are_neighbors(from, to) } else { row(to) == 0 }
+  if not is_near { return :too_far }
+  if last_row - row(to) < @light() { :open } else { :too_late }
+}
+
+// Until you're at the gate, some tussock in the next row is open to you.
+pub proof fn is_never_stranded(walk: Walk) {
+  require walk.parting is none and not walk.is_at_gate()
+  claim any to: Spot { walk.reach(to) == :open }
+
+  from = walk.spot() else -4
+  prove walk.reach(if from % 9 == 0 { from + 5 } else { from + 4 }) == :open
+}
+
+// Going over old ground earns nothing, but a sore subject hurts every time.
+pub table trust_change(ground: Ground, is_new: Bool) -> Int {
+  :firm  | true => 2
+  :faint | true => 1
+  :sore  | _    => -1
+  :raw   | _    => -3
+  _      | _    => 0
+}
+
+// Steps onto a tussock and raises its subject. Returns false if it can't be reached.
+pub fn Walk.step(edit self, to: Spot) -> Bool {
+  claim result == ((old self).reach(to) == :open)
+  claim identical(@bog, old @bog)
+  claim if not result { identical(self, old self) }
+  claim if result {
+    @exchanges.last() is some(last)
+      and @exchanges == old @exchanges + [last]
+      and last.subject == @bog.layout[to]
+      and last.trust_before == old @trust
+  }
+
+  // Only a subject within two links of the event can cost you any trust.
+  claim @trust >= old @trust or @bog.history.ground(@bog.layout[to]) is :raw | :sore
+
+  if @reach(to) != :open { return false }
+  subject = @bog.layout[to]
+  ground = @bog.history.ground(subject)
+  trust_after = (@trust + trust_change(ground, not @has_raised(subject))).clamp(0, most_trust)
+  exchange = Exchange {
+    spot: to,
+    subject,
+    ground,
+    answer: talk.answer(@bog.history, subject, @heard_ties()),
+    confidence: talk.confidence(@bog.history, subject, @trust),
+    trust_before: @trust,
+    trust_after,
+  }
+
+  @exchanges.push(exchange)
+  @trust = trust_after
+  true
+}
+
+// Ends the walk. Returns false unless you're at the gate and haven't chosen yet.
+pub fn Walk.finish(edit self, choice: Choice) -> Bool {
+  claim result == ((old self).is_at_gate() and old @parting is none)
+  claim identical(self, Walk { ..old self, parting: @parting })
+  claim result or identical(self, old self)
+
+  if not @is_at_gate() or @parting is not none { return false }
+  @parting = ending.part(@bog.history, choice, @trust)
+  true
+}
