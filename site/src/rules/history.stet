@@ -9,6 +9,10 @@ pub fn Event.touches(self, subject: Subject) -> Bool {
   subject == @person or subject == @place or subject == @time
 }
 
+fn Event.is_well_formed(self) -> Bool {
+  @person.kind == :person and @place.kind == :place and @time.kind == :time
+}
+
 // A small fact that links two subjects, such as who taught him to row. The fact is about `owner`,
 // but the link runs both ways.
 pub data Tie { owner: Subject, other: Subject }
@@ -54,9 +58,11 @@ pub type History { pub readonly event: Event, pub readonly ties: List<Tie>, grou
   claim every subject: Subject {
     @grounds[Int(subject)] is :raw | :firm or @ties.any(tie => leads_inward(@grounds, tie, subject))
   }
+  claim @event.is_well_formed()
 
 // Returns none unless the grounds are exactly right for these ties.
 pub fn History.checked(event: Event, ties: [Tie], grounds: Grounds) -> History? {
+  if not event.is_well_formed() { return none }
   if not Subject.all.all(subject => is_placed_right(event, ties, grounds, subject)) { return none }
   if not ties.all(tie => can_be_tied(grounds[Int(tie.owner)], grounds[Int(tie.other)])) {
     return none

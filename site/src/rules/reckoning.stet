@@ -1,0 +1,34 @@
+// What the notebook works out for you. It goes only by what you've felt and heard.
+import ./history { Ground, Tie, can_be_tied }
+import ./subjects { Subject }
+import ./walk { Walk }
+
+// The ground at a subject that you've raised.
+pub fn felt(walk: Walk, subject: Subject) -> Ground? {
+  claim (result is not none) == walk.has_raised(subject)
+  claim if result is some(ground) { ground == walk.bog.history.ground(subject) }
+
+  walk.exchanges.first_where(exchange => exchange.subject == subject)?.ground
+}
+
+// The grounds that a subject might have, nearest first, given the tremors at the subjects that he
+// has tied it to.
+pub fn possible_grounds(walk: Walk, subject: Subject) -> List<Ground> {
+  // The notebook never rules out the truth, so what it calls firm is safe to step on.
+  claim result.has(walk.bog.history.ground(subject))
+
+  if felt(walk, subject) is some(ground) { return [ground] }
+  ties = walk.heard_ties().filter(tie => tie.has(subject))
+  prove could_be(walk, subject, walk.bog.history.ground(subject), ties)
+  Ground.all.filter(ground => could_be(walk, subject, ground, ties))
+}
+
+fn could_be(walk: Walk, subject: Subject, ground: Ground, ties: [Tie]) -> Bool {
+  if ground == :raw and subject.kind == :pastime { return false }
+  ties.all(tie => can_be_tied(ground, felt(walk, tie.far_end(subject)) else ground))
+}
+
+// The subjects that he has tied to this one.
+pub fn heard_with(walk: Walk, subject: Subject) -> List<Subject> {
+  walk.heard_ties().filter(tie => tie.has(subject)).map(tie => tie.far_end(subject))
+}
