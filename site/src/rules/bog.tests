@@ -1,6 +1,4 @@
-fn neighbors(spot: Spot) -> List<Int> {
-  List.filled_by(subject_count, it => it).filter(other => are_neighbors(spot, other))
-}
+fn neighbors(spot: Spot) -> List<Spot> { all_spots.filter(other => are_neighbors(spot, other)) }
 
 test "a tussock's neighbors are the ones beside it and the nearest in the next rows" {
   expect neighbors(0) == [1, 5]
