@@ -19,8 +19,8 @@ pub table Subject | kind: Kind | label: Str {
   flood           | :time      | "the flood"
   drought         | :time      | "the dry summer"
   gale            | :time      | "the big wind"
-  electric        | :time      | "the electric year"
-  comet           | :time      | "the comet year"
+  electric        | :time      | "the electric"
+  comet           | :time      | "the comet"
   boats           | :pastime   | "boats"
   bees            | :pastime   | "bees"
   fiddle          | :pastime   | "the fiddle"
