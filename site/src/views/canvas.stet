@@ -1,0 +1,37 @@
+// The canvas, and the loop that paints it.
+import browser
+import ../picture/brush { Brush }
+import ../picture/scene
+
+pub view Canvas() {
+  <canvas
+    role="img"
+    aria-label="A bog in the evening, with a house on the far side"
+    on.mount={await animate(element)}
+  ></canvas>
+}
+
+fn animate(canvas: HTMLCanvasElement) {
+  pen = canvas.get_context("2d") else return
+  loop {
+    now = await Window.next_frame()
+    (width, height) = fit(canvas, pen)
+    scene.paint(Brush { pen, width, height, time: now / 1000.0, dusk: 0.0 })
+  }
+}
+
+// Gives the canvas a pixel for each of the screen's, and returns its size in CSS pixels.
+fn fit(canvas: HTMLCanvasElement, pen: CanvasRenderingContext2D) -> (F64, F64) {
+  (width, height) = (F64(canvas.client_width), F64(canvas.client_height))
+  density = min(window.device_pixel_ratio, 2.0)
+  (across, down) = ((width * density).to_int_clamped(1), (height * density).to_int_clamped(1))
+  if canvas.width != across or canvas.height != down {
+    canvas.width = across
+    canvas.height = down
+  }
+
+  pen.set_transform(density, 0, 0, density, 0, 0)
+  pen.line_cap = :round
+  pen.line_join = :round
+  (width, height)
+}
