@@ -24,3 +24,102 @@ body { margin: 0; background: var(--peat); }
 
 .stage { position: relative; overflow: hidden; container-type: size; }
 .stage canvas { position: absolute; inset: 0; width: 100%; height: 100%; }
+
+/* Each kind of ground has one color, here and on the canvas. */
+.raw { --ground: #ff7a66; }
+.sore { --ground: #ffa94d; }
+.tender { --ground: #f3dc72; }
+.faint { --ground: #b4cdf5; }
+.firm { --ground: #a5dc8f; }
+
+.mark {
+  padding: 0 0.45em;
+  border-radius: 1em;
+  background: var(--ground);
+  color: var(--peat);
+  font: 700 0.8em / 1.45 system-ui, sans-serif;
+  white-space: nowrap;
+}
+
+/* The stage. A tussock's button covers its mound, and its tag hangs in front. */
+button.tussock {
+  position: absolute;
+  display: block;
+  width: 17.5cqw;
+  height: 8cqh;
+  min-height: 0;
+  padding: 0;
+  translate: -50% -45%;
+  background: none;
+  outline: none;
+  cursor: default;
+}
+
+.tag {
+  position: absolute;
+  top: 60%;
+  left: 50%;
+  translate: -50% 0;
+  display: flex;
+  flex-wrap: wrap;
+  align-items: center;
+  justify-content: center;
+  column-gap: 0.4em;
+  width: max-content;
+  max-width: 18cqw;
+  padding: 0.12em 0.55em;
+  border-radius: 0.75em;
+  background: rgb(16 20 20 / 0.66);
+  color: #e6e0cd;
+  font-size: clamp(11px, min(1.65cqw, 2.1cqh), 19px);
+  line-height: 1.2;
+  text-align: center;
+  white-space: normal;
+  transition: background-color 0.3s, color 0.3s, scale 0.15s;
+}
+
+button.tussock.open { z-index: 1; cursor: pointer; }
+.open .tag { background: var(--cream); color: var(--peat); box-shadow: 0 2px 10px rgb(0 0 0 / 0.45); }
+.open:hover .tag { scale: 1.08; background: #fffaf0; }
+.underfoot .tag { background: var(--peat); box-shadow: 0 0 0 1px var(--lamp); }
+.tussock:focus-visible .tag { outline: 3px solid var(--lamp); outline-offset: 2px; }
+
+.refusal { position: absolute; inset: 0.8rem 1rem auto; margin: 0; text-align: center; pointer-events: none; }
+.refusal span { display: inline-block; padding: 0.35em 1em; border-radius: 1em; background: var(--peat); }
+
+/* The panel beside the stage. */
+.panel { display: flex; flex-direction: column; min-height: 0; border-left: 1px solid #000; background: var(--peat); }
+.panel p { margin: 0; }
+.panel > header { display: flex; align-items: center; padding: 1rem 0.8rem 0.4rem 1.4rem; }
+.panel h1 { margin: 0 auto 0 0; font-size: 1.35rem; font-weight: 600; line-height: 1.15; }
+.panel h1 em { color: var(--lamp); font-weight: 400; white-space: nowrap; }
+
+.gauges { display: grid; grid-template-columns: 1fr 1fr; gap: 1.2rem; padding: 0.3rem 1.4rem 0.9rem; }
+.gauge { --lit: #a5dc8f; }
+.gauge + .gauge { --lit: var(--lamp); }
+.gauge p { display: flex; justify-content: space-between; color: var(--faded); font-size: 0.9rem; }
+.gauge b { color: var(--cream); }
+.pips { display: flex; gap: 2px; margin-top: 0.2rem; }
+.pips i { flex: 1; height: 7px; border-radius: 2px; background: #393327; transition: background-color 0.8s; }
+.pips .lit { background: var(--lit); }
+
+.conversation { flex: 1; min-height: 0; padding: 1rem 1.4rem; overflow-y: auto; line-height: 1.45; }
+.opening { display: grid; gap: 0.7rem; color: var(--faded); }
+.opening p:first-child { color: var(--cream); font-size: 1.15rem; }
+.opening strong { color: var(--lamp); font-weight: 400; }
+
+.exchange { display: grid; gap: 0.35rem; margin-top: 1.1rem; padding-top: 1.1rem; border-top: 1px solid #332e23; }
+.exchange:not(:last-child) { opacity: 0.72; }
+.you { color: var(--lamp); }
+.gesture { color: var(--faded); font-size: 0.9rem; font-style: italic; }
+.him { font-size: 1.08rem; }
+.confidence { padding: 0.45rem 0.8rem; border-radius: 0.4rem; background: #33241f; color: #ffd9c7; font-style: italic; }
+.confidence small { display: block; color: #d0a592; font-style: normal; }
+.tally { display: flex; align-items: center; gap: 0.7rem; color: var(--faded); font-size: 0.9rem; }
+
+@media (prefers-reduced-motion: no-preference) {
+  .exchange > :not(.you) { animation: appear 0.6s 0.4s backwards; }
+  .exchange > .confidence { animation-delay: 1.3s; }
+}
+
+@keyframes appear { from { opacity: 0; } }

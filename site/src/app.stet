@@ -1,7 +1,13 @@
-import ./views/canvas { Canvas }
+import ./views/conversation { Conversation, Gauges }
+import ./views/stage { Stage }
 
 view Page() {
   <main class="game dark">
-    <section class="stage"><Canvas/></section>
+    <Stage/>
+    <aside class="panel">
+      <header><h1>"Soft Ground " <em>"with Uncle"</em></h1></header>
+      <Gauges/>
+      <Conversation/>
+    </aside>
   </main>
 }

@@ -1,9 +1,60 @@
-import test_tabs { css, open_tab, wait }
+import test_tabs { css, open_tab }
+import ./playing { gauges, open_bog, raise }
 
 with test_tabs
 
-test "the sky is painted lighter than the water" {
-  tab = open_tab("/")
-  wait(100ms)
-  expect tab.color_at(css("canvas"), 20.0, 20.0).b > tab.color_at(css("canvas"), 20.0, 500.0).b + 50
+test "the walk begins on the bank, with only the first row open" {
+  tab = open_bog()
+  expect gauges(tab) == ["2", "15"]
+  expect tab.count(css(".tussock")) == 27 and tab.count(css(".stage .mark")) == 0
+  expect tab.texts(css(".open .tag"))
+    == ["the forge", "curlews", "the mill", "Big Col", "the dry summer"]
+}
+
+test "each step shows its links, its answer and what it did to his trust" {
+  tab = open_bog()
+  raise(tab, ["curlews", "the forge", "cutting turf", "the comet", "the mill"])
+  expect tab.texts(css(".tally .mark")) == ["firm", "3 links", "2 links", "1 link", "4 links"]
+  expect tab.texts(css(".tally span"))
+    == ["Trust +2", "Trust holds", "Trust −1", "Trust −3", "Trust +1"]
+  expect tab.texts(css(".him")).map(answer => answer.bytes.count(it => it == '.'))
+    == [5, 3, 2, 1, 4]
+  expect tab.texts(css(".him"))[2]
+    == "“We drew ten loads of turf a year to the chapel. We never got the turf home, the autumn of the big wind.”"
+  expect gauges(tab) == ["1", "10"]
+  expect tab.count(css(".pips .lit")) == 11
+  expect tab.texts(css(".stage .mark")) == ["3 links", "firm", "4 links", "2 links", "1 link"]
+}
+
+test "he keeps a painful fact back, and volunteers it once he trusts you" {
+  tab = open_bog()
+  raise(tab, ["curlews", "cutting turf"])
+  expect tab.count(css(".confidence")) == 0
+  raise(tab, ["the school", "your mother", "cutting turf"])
+  expect tab.texts(css(".confidence q")) == ["You can't put a thing back in your mouth."]
+}
+
+test "a step that can't be taken costs nothing, and the page says why" {
+  tab = open_bog()
+  tab.click("bees")
+  expect tab.has_text(css(".refusal"), "too far")
+  tab.double_click("curlews")
+  expect tab.has_text(css(".refusal"), "standing on that one")
+  expect gauges(tab) == ["4", "14"]
+  tab.click("the mill")
+  expect tab.count(css(".refusal span")) == 0
+}
+
+test "when the light runs short, the page turns you toward the gate" {
+  tab = open_bog()
+  for _ in 0..5 { raise(tab, ["the mill", "Big Col"]) }
+
+  expect tab.texts(css(".open .tag")) == ["the chapel", "the electric"]
+  tab.click("the dry summer")
+  expect tab.has_text(css(".refusal"), "The light is going")
+}
+
+test "an address with no such bog still gives a walk" {
+  tab = open_tab(each("/", "/?bog=0", "/?bog=10000", "/?bog=moss"))
+  expect tab.count(css(".tussock.open")) == 5
 }

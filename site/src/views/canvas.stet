@@ -1,5 +1,6 @@
 // The canvas, and the loop that paints it.
 import browser
+import ../game
 import ../picture/brush { Brush }
 import ../picture/scene
 
@@ -16,7 +17,7 @@ fn animate(canvas: HTMLCanvasElement) {
   loop {
     now = await Window.next_frame()
     (width, height) = fit(canvas, pen)
-    scene.paint(Brush { pen, width, height, time: now / 1000.0, dusk: 0.0 })
+    scene.paint(Brush { pen, width, height, time: now / 1000.0, dusk: 0.0 }, game.walk)
   }
 }
 

@@ -1,0 +1,25 @@
+// Helpers for the page tests, which all play bog 7. There, he told Nan Tully's secret at the chapel
+// in the year of the comet. These are its rows from the far side, with each subject's links:
+//
+//          station 2     winter -      flood -       bicycle 3
+//     wireless 2   potatoes -    father 2      big wind 3    dance hall 4
+//          boats 3       fiddle -      bees -        Nan 1
+//     school 4     mother -      dogs -        Davy 4        Peg 2
+//          turf 2        comet 1       chapel 1      electric -
+//     forge 3      curlews -     mill 4        Big Col -     dry summer 3
+import test_tabs { BrowserTab, css, open_blank_tab }
+
+pub fn open_bog() -> BrowserTab {
+  tab = open_blank_tab()
+  tab.resize(1360, 820)
+  tab.visit("/?bog=7")
+  tab.set_frame_rate(4)
+  tab
+}
+
+pub fn raise(tab: BrowserTab, subjects: [Str]) {
+  for subject in subjects { tab.click(subject) }
+}
+
+// His trust, and the steps of light.
+pub fn gauges(tab: BrowserTab) -> List<Text> { tab.texts(css(".gauge b")) }

@@ -1,0 +1,59 @@
+// Everything that has been said on the walk.
+import ../game
+import ../rules/walk { Exchange, daylight }
+import ../rules/talk { most_trust }
+import ../words/narration
+import ../words/small_talk
+import ../words/speech
+
+pub view Conversation() {
+  <div
+    class="conversation"
+    role="log"
+    aria-label="The talk"
+    tabindex="0"
+    follow={game.walk.exchanges.size}
+  >
+    <div class="opening">
+      <p>
+        "There's one thing your uncle has never spoken of. The two of you have a bog to cross before dark."
+      </p>
+      <p>
+        "Every tussock is a subject. The nearer it lies to that one thing, the less he'll say, and the more the ground will shake."
+      </p>
+      <p><strong>"Step onto a tussock with a pale label."</strong></p>
+    </div>
+    for i, exchange in game.walk.exchanges key i { <Said exchange={exchange}/> }
+  </div>
+}
+
+view Said(exchange: Exchange) {
+  <article class="exchange {exchange.ground.name}">
+    <p class="you">"“{small_talk.question(exchange.subject)}”"</p>
+    <p class="gesture">"{narration.underfoot(exchange.ground)} {narration.gesture(exchange)}"</p>
+    <p class="him">"“{exchange.answer.map(speech.words).join(" ")}”"</p>
+    if exchange.confidence is some(fact) {
+      <p class="confidence"><small>"Then, unasked:"</small><q>{speech.words(fact)}</q></p>
+    }
+    <p class="tally">
+      <b class="mark {exchange.ground.name}">{narration.distance(exchange.ground)}</b>
+      <span>{narration.trust_change(exchange)}</span>
+    </p>
+  </article>
+}
+
+pub view Gauges() {
+  <div class="gauges">
+    <Gauge name="Trust" amount={game.walk.trust} most={most_trust}/>
+    <Gauge name="Steps of light" amount={game.walk.light()} most={daylight}/>
+  </div>
+}
+
+view Gauge(name: Str, amount: Int, most: Int) {
+  <div class="gauge">
+    <p>"{name} " <b>"{amount}"</b></p>
+    <div class="pips" aria-hidden="true">
+      for pip in 0..most { <i class.lit={pip < amount}></i> }
+    </div>
+  </div>
+}

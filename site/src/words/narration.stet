@@ -1,0 +1,47 @@
+// The page's own words during the walk, as opposed to his.
+import ../rules/history { Ground }
+import ../rules/walk { Exchange, Reach }
+
+pub fn distance(ground: Ground) -> Text {
+  links = ground.links else return "firm"
+  links.with_noun("link", "links")
+}
+
+pub table underfoot(ground: Ground) -> Str {
+  :raw    => "The whole bog heaves."
+  :sore   => "The ground shudders."
+  :tender => "The ground quivers."
+  :faint  => "The faintest tremor."
+  :firm   => "Nothing stirs."
+}
+
+// What he does as he answers. It goes by the subject, so that it varies from step to step.
+pub fn gesture(exchange: Exchange) -> Str {
+  choices: [Str] = match exchange.ground {
+    :raw => ["He stops dead.", "His jaw sets.", "He looks hard at the hills."]
+    :sore => [
+      "He pulls his cap down.",
+      "He tests the moss with his stick.",
+      "He walks a bit faster.",
+    ]
+    :tender => ["He takes a moment.", "He rubs the back of his neck.", "He glances at the water."]
+    :faint => ["He nods.", "He considers it.", "He shifts his stick to the other hand."]
+    :firm => ["His shoulders come down.", "He very nearly smiles.", "He leans on his stick."]
+  }
+
+  choices[Int(exchange.subject) % choices.size]
+}
+
+pub fn trust_change(exchange: Exchange) -> Text {
+  change = exchange.trust_after - exchange.trust_before
+  if change == 0 { return "Trust holds" }
+  if change > 0 { "Trust +{change}" } else { "Trust −{-change}" }
+}
+
+pub table refusal(reach: Reach) -> Str {
+  :too_far   => "That's too far to step. Choose a pale label beside you."
+  :too_late  => "The light is going. There's only time to head for the gate."
+  :underfoot => "You're standing on that one."
+  :walk_over => "The walk is over."
+  :open      => ""
+}
