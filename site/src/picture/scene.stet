@@ -1,29 +1,69 @@
-// Paints one frame, from the back to the front.
+// Paints one frame of the walk, from the back to the front.
 import browser
-import ../rules/bog { all_spots }
-import ../rules/reckoning { felt }
+import ../rules/bog { Spot, all_spots }
+import ../rules/history { Ground }
+import ../rules/reckoning
 import ../rules/walk { Walk }
-import ./brush { Brush }
+import ./brush { Brush, Point }
 import ./land
+import ./motion { Motion, swing }
 import ./places
 import ./sky
+import ./tremor
 import ./tussocks { Tussock }
+import ./walkers
 
-pub fn paint(brush: Brush, walk: Walk) {
+pub fn paint(brush: Brush, walk: Walk, motion: Motion) {
+  underfoot = walk.exchanges.last()?.ground else Ground.firm
+  quake = F64(underfoot.tremor) * motion.jolt()
+  brush.pen.translate(0, quake * 0.9 * (brush.time * 31.0).sin())
+
   sky.paint(brush)
   land.paint_far(brush)
-  for spot in all_spots.reversed() {
-    place = places.tussock(spot)
-    tussock = Tussock {
-      at: brush.pixels(place),
-      radius: 62.0 * brush.unit() * places.scale(place),
-      seed: spot,
-      shiver: 0.0,
-      is_in_flower: felt(walk, walk.bog.layout[spot]) is some(:firm),
-    }
-
-    tussocks.paint(brush, tussock)
-  }
+  for spot in all_spots { paint_tremor(brush, walk, motion, spot) }
+  for spot in all_spots.reversed() { paint_tussock(brush, walk, motion, spot) }
 
   land.paint_near(brush)
+  brush.pen.translate(sway(brush, walk, motion, walk.spot() else 0), 0)
+  walkers.paint(brush, motion, flinch: quake / 4.0)
+}
+
+// The picture learns of the ground only through this, so it can't give away what you haven't felt.
+fn felt(walk: Walk, spot: Spot) -> Ground? { reckoning.felt(walk, walk.bog.layout[spot]) }
+
+fn radius(brush: Brush, spot: Spot) -> F64 {
+  62.0 * brush.unit() * places.scale(places.tussock(spot))
+}
+
+fn jolt(walk: Walk, motion: Motion, spot: Spot) -> F64 {
+  if walk.spot() == spot { motion.jolt() } else { 0.0 }
+}
+
+// How far to one side a tussock is at this instant, in pixels.
+fn sway(brush: Brush, walk: Walk, motion: Motion, spot: Spot) -> F64 {
+  ground = felt(walk, spot) else return 0.0
+  swing(ground, jolt(walk, motion, spot)) * radius(brush, spot) * (brush.time * 23.0).sin()
+}
+
+fn paint_tremor(brush: Brush, walk: Walk, motion: Motion, spot: Spot) {
+  ground = felt(walk, spot) else return
+  if walk.spot() == spot and motion.hop() < 1.0 { return }
+  at = brush.pixels(places.tussock(spot))
+  waterline = Point { ..at, y: at.y + 0.12 * radius(brush, spot) }
+  tremor.paint_rings(brush, waterline, radius(brush, spot), ground)
+  tremor.paint_waves(brush, waterline, radius(brush, spot), ground, jolt(walk, motion, spot))
+}
+
+fn paint_tussock(brush: Brush, walk: Walk, motion: Motion, spot: Spot) {
+  at = brush.pixels(places.tussock(spot))
+  shift = sway(brush, walk, motion, spot)
+  tussock = Tussock {
+    at: Point { ..at, x: at.x + shift },
+    radius: radius(brush, spot),
+    seed: spot,
+    shiver: -2.5 * shift / radius(brush, spot),
+    is_in_flower: felt(walk, spot) is some(:firm),
+  }
+
+  tussocks.paint(brush, tussock)
 }

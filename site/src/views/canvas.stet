@@ -2,6 +2,7 @@
 import browser
 import ../game
 import ../picture/brush { Brush }
+import ../picture/motion { Motion }
 import ../picture/scene
 
 pub view Canvas() {
@@ -14,10 +15,20 @@ pub view Canvas() {
 
 fn animate(canvas: HTMLCanvasElement) {
   pen = canvas.get_context("2d") else return
+  var motion = Motion.at_rest(game.walk)
+  var last_frame = await Window.next_frame()
   loop {
     now = await Window.next_frame()
+    motion.advance(game.walk, (now - last_frame) / 1000.0)
+    last_frame = now
+
+    // For someone who asks for less motion, time stands still, and the rings show each tremor.
+    is_still = Window.matches_media("(prefers-reduced-motion: reduce)")
+    if is_still { motion = Motion.at_rest(game.walk) }
+    time = if is_still { 0.0 } else { now / 1000.0 }
+
     (width, height) = fit(canvas, pen)
-    scene.paint(Brush { pen, width, height, time: now / 1000.0, dusk: 0.0 }, game.walk)
+    scene.paint(Brush { pen, width, height, time, dusk: motion.dusk }, game.walk, motion)
   }
 }
 

@@ -1,0 +1,70 @@
+// The picture follows the walk a little way behind. This keeps track of how far it has got.
+import ../rules/history { Ground }
+import ../rules/talk { most_trust }
+import ../rules/walk { Walk, daylight }
+import ./brush { Point, ramp }
+import ./color { between }
+import ./places
+
+// These are in seconds.
+const hop_time = 0.5
+const quake_time = 2.6
+
+pub type Motion {
+  from: Point,
+  to: Point,
+  since_step: F64,
+  steps: Int,
+  pub readonly dusk: F64,
+  pub readonly warmth: F64,
+}
+
+// A picture that has caught up with the walk.
+pub fn Motion.at_rest(walk: Walk) -> Motion {
+  here = destination(walk)
+  Motion {
+    from: here,
+    to: here,
+    since_step: 60.0,
+    steps: walk.exchanges.size,
+    dusk: F64(walk.exchanges.size) / F64(daylight),
+    warmth: F64(walk.trust) / F64(most_trust),
+  }
+}
+
+fn destination(walk: Walk) -> Point { places.tussock(walk.spot() else return places.near_bank) }
+
+pub fn Motion.advance(edit self, walk: Walk, seconds: F64) {
+  goal = Motion.at_rest(walk)
+  if goal.steps < @steps {
+    self = goal
+    return
+  }
+
+  // A step that interrupts another sets off from wherever you had got to.
+  if goal.to != @to {
+    @from = @place(lag: 0.0)
+    @to = goal.to
+    @since_step = 0.0
+  }
+
+  @steps = goal.steps
+  @since_step += seconds
+  catch_up = 1.0 - (-1.8 * seconds).exp()
+  @dusk = between(@dusk, goal.dusk, catch_up)
+  @warmth = between(@warmth, goal.warmth, catch_up)
+}
+
+// How far through the hop someone is who sets off `lag` seconds after you, from 0 to 1.
+pub fn Motion.hop(self, lag: F64 = 0.0) -> F64 { ramp(@since_step - lag, 0.0, hop_time) }
+
+pub fn Motion.place(self, lag: F64 = 0.0) -> Point { @from.toward(@to, @hop(lag)) }
+
+// How much is left of the jolt of landing, from 1 down to 0.
+pub fn Motion.jolt(self) -> F64 {
+  if @since_step < hop_time { 0.0 } else { 1.0 - ramp(@since_step, hop_time, quake_time) }
+}
+
+// How far a tussock swings, as a share of its radius. It's in proportion to the tremor, and never
+// dies away altogether, so that tussocks can be compared.
+pub fn swing(ground: Ground, jolt: F64) -> F64 { F64(ground.tremor) * (0.007 + 0.035 * jolt) }

@@ -1,0 +1,56 @@
+import test_tabs { BrowserTab, css, wait }
+import ../playing { open_bog, raise }
+
+with test_tabs
+
+// The middle of a tussock, in the canvas's pixels. Its button is hung 45% above that.
+fn center(tab: BrowserTab, subject: Str) -> (F64, F64) {
+  box = tab.bounding_box(subject)
+  (box.x + box.width / 2.0, box.y + box.height * 0.45)
+}
+
+// Counts the bright lines that are crossed on the way out from a tussock's left edge. It stops
+// short of the next tussock's rings.
+fn rings(tab: BrowserTab, subject: Str) -> Int {
+  (x, y) = center(tab, subject)
+  colors = List.filled_by(38, out => tab.color_at(css("canvas"), x - 55.0 - F64(out), y + 6.0))
+  is_bright = colors.map(color => max(color.r, color.b) > 170)
+  List.filled_by(37, at => is_bright[at + 1] and not is_bright[at]).count(it => it)
+}
+
+fn has_raincoat(tab: BrowserTab, subject: Str) -> Bool {
+  (x, y) = center(tab, subject)
+  color = tab.color_at(css("canvas"), x - 17.0, y - 22.0)
+  color.r > 200 and color.g > 150 and color.b < 80
+}
+
+test "the water shows one more ring for each link nearer, and none until you've stood there" {
+  set_time_limit(2m)
+  tab = open_bog()
+  wait(1s)
+  expect rings(tab, "the comet") == 0
+  subjects = ["the mill", "curlews", "the forge", "cutting turf", "the comet"]
+  raise(tab, subjects)
+  wait(4s)
+  expect subjects.map(subject => rings(tab, subject)) == [1, 0, 2, 3, 4]
+}
+
+test "you're painted on the tussock that you stepped to" {
+  tab = open_bog()
+  tab.click("curlews")
+  wait(3s)
+  expect has_raincoat(tab, "curlews") and not has_raincoat(tab, "the mill")
+  tab.click("the mill")
+  wait(3s)
+  expect has_raincoat(tab, "the mill") and not has_raincoat(tab, "curlews")
+}
+
+test "the sky darkens as the steps are spent" {
+  tab = open_bog()
+  wait(1s)
+  before = tab.color_at(css("canvas"), 900.0, 100.0)
+  for _ in 0..5 { raise(tab, ["the mill", "Big Col"]) }
+
+  wait(3s)
+  expect tab.color_at(css("canvas"), 900.0, 100.0).g < before.g - 50
+}
