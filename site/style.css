@@ -32,14 +32,15 @@ body { margin: 0; background: var(--peat); }
 .faint { --ground: #b4cdf5; }
 .firm { --ground: #a5dc8f; }
 
-.mark {
+.mark, .pencil {
   padding: 0 0.45em;
   border-radius: 1em;
-  background: var(--ground);
-  color: var(--peat);
   font: 700 0.8em / 1.45 system-ui, sans-serif;
   white-space: nowrap;
 }
+
+.mark { background: var(--ground); color: var(--peat); }
+.pencil { border: 1px dashed; background: var(--peat); color: var(--ground); font-weight: 400; line-height: 1.3; }
 
 /* The stage. A tussock's button covers its mound, and its tag hangs in front. */
 button.tussock {
@@ -82,6 +83,7 @@ button.tussock.open { z-index: 1; cursor: pointer; }
 .open .tag { background: var(--cream); color: var(--peat); box-shadow: 0 2px 10px rgb(0 0 0 / 0.45); }
 .open:hover .tag { scale: 1.08; background: #fffaf0; }
 .underfoot .tag { background: var(--peat); box-shadow: 0 0 0 1px var(--lamp); }
+.tied .tag { box-shadow: 0 0 0 1.5px #fff3d0, 0 0 14px 2px rgb(255 230 170 / 0.6); }
 .tussock:focus-visible .tag { outline: 3px solid var(--lamp); outline-offset: 2px; }
 
 .refusal { position: absolute; inset: 0.8rem 1rem auto; margin: 0; text-align: center; pointer-events: none; }
@@ -103,7 +105,10 @@ button.tussock.open { z-index: 1; cursor: pointer; }
 .pips i { flex: 1; height: 7px; border-radius: 2px; background: #393327; transition: background-color 0.8s; }
 .pips .lit { background: var(--lit); }
 
-.conversation { flex: 1; min-height: 0; padding: 1rem 1.4rem; overflow-y: auto; line-height: 1.45; }
+.panel [role=tablist] { flex: none; padding-inline: 1.4rem; }
+.panel [role=tabpanel] { display: grid; flex: 1; grid-template: minmax(0, 1fr) / minmax(0, 1fr); min-height: 0; margin: 0; padding: 0; }
+
+.conversation, .notebook { padding: 1rem 1.4rem; overflow-y: auto; line-height: 1.45; }
 .opening { display: grid; gap: 0.7rem; color: var(--faded); }
 .opening p:first-child { color: var(--cream); font-size: 1.15rem; }
 .opening strong { color: var(--lamp); font-weight: 400; }
@@ -116,6 +121,31 @@ button.tussock.open { z-index: 1; cursor: pointer; }
 .confidence { padding: 0.45rem 0.8rem; border-radius: 0.4rem; background: #33241f; color: #ffd9c7; font-style: italic; }
 .confidence small { display: block; color: #d0a592; font-style: normal; }
 .tally { display: flex; align-items: center; gap: 0.7rem; color: var(--faded); font-size: 0.9rem; }
+
+.clue, .hint { color: var(--faded); font-size: 0.9rem; }
+
+/* The notebook. */
+.guess { display: grid; gap: 0.7rem; margin-block: 0.7rem; }
+.guess fieldset { display: grid; grid-template-columns: repeat(auto-fill, minmax(9.6rem, 1fr)); gap: 4px; margin: 0; padding: 0; border: 0; }
+.guess legend, .confided h3 { margin: 0 0 0.2rem; padding: 0; color: var(--lamp); font-size: 1rem; font-weight: 400; }
+
+.guess button {
+  justify-content: space-between;
+  gap: 0.2rem;
+  height: auto;
+  min-height: 1.9rem;
+  padding: 0 0.45rem;
+  border: 1px solid #3b3528;
+  background: #26211a;
+  color: var(--cream);
+  font-size: 0.88rem;
+  font-weight: 400;
+}
+
+.guess button:hover { border-color: var(--faded); }
+.guess button[aria-pressed=true] { background: var(--cream); color: var(--peat); }
+.guess s { opacity: 0.6; }
+.confided q { display: block; margin-block: 0.3rem; color: #ffd9c7; font-style: italic; }
 
 @media (prefers-reduced-motion: no-preference) {
   .exchange > :not(.you) { animation: appear 0.6s 0.4s backwards; }

@@ -1,9 +1,24 @@
 // The state of the page: the walk that's under way, and what you're pointing at.
 import router
 import ./rules/bog { Bog, BogNumber, Spot, bog_count }
+import ./rules/ending { Guess }
+import ./rules/reckoning
+import ./rules/subjects { Subject, Trouble }
 import ./rules/walk { Reach, Walk }
 
 pub var walk = Walk(Bog.numbered(bog_in_address() else random_bog()))
+
+pub var guess = Guess {}
+
+pub live is_over = @walk.parting is not none
+pub live confided = reckoning.confided(@walk)
+pub live denied = reckoning.denied(@walk)
+
+var pointed_at: Subject? = none
+
+// The subject whose ties are drawn, and the subjects at their other ends.
+pub live in_view = if @pointed_at is none { @walk.exchanges.last()?.subject } else { @pointed_at }
+pub live tied_to_view = @in_view.map(subject => reckoning.heard_with(@walk, subject)) else []
 
 // Why the last step that you tried couldn't be taken.
 pub var refusal: Reach? = none
@@ -14,4 +29,12 @@ fn random_bog() -> BogNumber { 1 + Random.below(bog_count) }
 
 pub fn step(to: Spot) {
   @refusal = if @walk.step(to) { none } else { @walk.reach(to) }
+}
+
+pub fn point_at(subject: Subject?) { @pointed_at = subject }
+
+pub fn suspect(subject: Subject) { @guess.toggle(subject) }
+
+pub fn suspect_trouble(trouble: Trouble) {
+  @guess.trouble = if @guess.trouble == trouble { none } else { trouble }
 }

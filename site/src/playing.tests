@@ -18,8 +18,12 @@ pub fn open_bog() -> BrowserTab {
 }
 
 pub fn raise(tab: BrowserTab, subjects: [Str]) {
-  for subject in subjects { tab.click(subject) }
+  for subject in subjects { tab.click(css(".tussock[aria-label='{subject}']")) }
 }
 
 // His trust, and the steps of light.
 pub fn gauges(tab: BrowserTab) -> List<Text> { tab.texts(css(".gauge b")) }
+
+pub fn suspect(tab: BrowserTab, labels: [Str]) {
+  for label in labels { tab.click(css(".guess button", showing: label)) }
+}

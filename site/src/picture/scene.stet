@@ -3,17 +3,20 @@ import browser
 import ../rules/bog { Spot, all_spots }
 import ../rules/history { Ground }
 import ../rules/reckoning
+import ../rules/subjects { Subject }
 import ../rules/walk { Walk }
 import ./brush { Brush, Point }
 import ./land
 import ./motion { Motion, swing }
 import ./places
 import ./sky
+import ./threads
 import ./tremor
 import ./tussocks { Tussock }
 import ./walkers
 
-pub fn paint(brush: Brush, walk: Walk, motion: Motion) {
+// `in_view` is the subject whose ties are shown.
+pub fn paint(brush: Brush, walk: Walk, motion: Motion, in_view: Subject?) {
   underfoot = walk.exchanges.last()?.ground else Ground.firm
   quake = F64(underfoot.tremor) * motion.jolt()
   brush.pen.translate(0, quake * 0.9 * (brush.time * 31.0).sin())
@@ -24,6 +27,7 @@ pub fn paint(brush: Brush, walk: Walk, motion: Motion) {
   for spot in all_spots.reversed() { paint_tussock(brush, walk, motion, spot) }
 
   land.paint_near(brush)
+  if in_view is some(subject) and motion.hop() == 1.0 { paint_ties(brush, walk, subject) }
   brush.pen.translate(sway(brush, walk, motion, walk.spot() else 0), 0)
   walkers.paint(brush, motion, flinch: quake / 4.0)
 }
@@ -66,4 +70,11 @@ fn paint_tussock(brush: Brush, walk: Walk, motion: Motion, spot: Spot) {
   }
 
   tussocks.paint(brush, tussock)
+}
+
+fn paint_ties(brush: Brush, walk: Walk, subject: Subject) {
+  from = brush.pixels(places.tussock(walk.bog.spot_of(subject)))
+  for other in reckoning.heard_with(walk, subject) {
+    threads.paint(brush, from, brush.pixels(places.tussock(walk.bog.spot_of(other))))
+  }
 }

@@ -18,6 +18,21 @@ pub fn Guess.whole(self) -> Event? {
   Event { person: try @person, place: try @place, time: try @time, trouble: try @trouble }
 }
 
+pub fn Guess.has(self, subject: Subject) -> Bool {
+  @person == subject or @place == subject or @time == subject
+}
+
+// Suspects this subject in place of any other of its kind, or stops suspecting it.
+pub fn Guess.toggle(edit self, subject: Subject) {
+  choice = if @has(subject) { none } else { some(subject) }
+  match subject.kind {
+    :person => @person = choice
+    :place => @place = choice
+    :time => @time = choice
+    :pastime => {}
+  }
+}
+
 // To walk him around it, you only need to know which three subjects to leave alone.
 fn Guess.has_the_shape_of(self, event: Event) -> Bool {
   @person == event.person and @place == event.place and @time == event.time

@@ -1,6 +1,7 @@
 // What the notebook works out for you. It goes only by what you've felt and heard.
 import ./history { Ground, Tie, can_be_tied }
-import ./subjects { Subject }
+import ./subjects { Subject, Trouble }
+import ./talk { Statement }
 import ./walk { Walk }
 
 // The ground at a subject that you've raised.
@@ -31,4 +32,23 @@ fn could_be(walk: Walk, subject: Subject, ground: Ground, ties: [Tie]) -> Bool {
 // The subjects that he has tied to this one.
 pub fn heard_with(walk: Walk, subject: Subject) -> List<Subject> {
   walk.heard_ties().filter(tie => tie.has(subject)).map(tie => tie.far_end(subject))
+}
+
+// The painful facts that he has volunteered, each of them once.
+pub fn confided(walk: Walk) -> List<Statement> {
+  var facts = List<Statement>()
+  for exchange in walk.exchanges {
+    if exchange.confidence is some(fact) and not facts.has(fact) { facts.push(fact) }
+  }
+
+  facts
+}
+
+// The troubles that he has said it wasn't.
+pub fn denied(walk: Walk) -> List<Trouble> {
+  claim not result.has(walk.bog.history.event.trouble)
+
+  Trouble.all.filter(
+    trouble => walk.exchanges.any(it => it.confidence == Statement.denial(trouble))
+  )
 }

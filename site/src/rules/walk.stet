@@ -20,6 +20,11 @@ pub data Exchange {
   trust_after: Trust,
 }
 
+// The other subjects that came into his answer.
+pub fn Exchange.mentions(self) -> List<Subject> {
+  @answer.filter_map(said => if said is :tie(tie) { some(tie.far_end(@subject)) } else { none })
+}
+
 // He says nothing false, and nothing painful without the trust that it takes.
 spec fn may_say(history: History, statement: Statement, trust: Trust) -> Bool {
   is_true(history, statement) and (price(statement) else 0) <= trust

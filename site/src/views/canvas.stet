@@ -28,7 +28,12 @@ fn animate(canvas: HTMLCanvasElement) {
     time = if is_still { 0.0 } else { now / 1000.0 }
 
     (width, height) = fit(canvas, pen)
-    scene.paint(Brush { pen, width, height, time, dusk: motion.dusk }, game.walk, motion)
+    scene.paint(
+      Brush { pen, width, height, time, dusk: motion.dusk },
+      game.walk,
+      motion,
+      game.in_view,
+    )
   }
 }
 

@@ -5,6 +5,7 @@ import ../rules/talk { most_trust }
 import ../words/narration
 import ../words/small_talk
 import ../words/speech
+import ./marks { Mark }
 
 pub view Conversation() {
   <div
@@ -36,9 +37,10 @@ view Said(exchange: Exchange) {
       <p class="confidence"><small>"Then, unasked:"</small><q>{speech.words(fact)}</q></p>
     }
     <p class="tally">
-      <b class="mark {exchange.ground.name}">{narration.distance(exchange.ground)}</b>
+      <Mark ground={exchange.ground}/>
       <span>{narration.trust_change(exchange)}</span>
     </p>
+    <p class="clue">{narration.clue(exchange)}</p>
   </article>
 }
 

@@ -2,9 +2,9 @@
 import ../game
 import ../picture/places
 import ../rules/bog { Spot, all_spots }
-import ../rules/reckoning { felt }
 import ../words/narration
 import ./canvas { Canvas }
+import ./marks { Known }
 
 pub view Stage() {
   <section class="stage" aria-label="The bog">
@@ -23,17 +23,21 @@ view Tussock(spot: Spot) {
 
   <button
     class="plain tussock {@reach.name}"
+    class.tied={game.tied_to_view.has(@subject)}
     style.left="{@place.x * 100.0}%"
     style.top="{@place.y * 100.0}%"
     aria-label={@subject.label}
+    aria-describedby="tag-{spot}"
     tabindex={if @reach == :open { 0 } else { -1 }}
     on.click={game.step(spot)}
+    on.pointerenter={game.point_at(@subject)}
+    on.pointerleave={game.point_at(none)}
+    on.focus={game.point_at(@subject)}
+    on.blur={game.point_at(none)}
   >
-    <span class="tag">
-      {@subject.label}
-      if felt(game.walk, @subject) is some(ground) {
-        <b class="mark {ground.name}">{narration.distance(ground)}</b>
-      }
+    <span class="tag" id="tag-{spot}">
+      <span class="name">{@subject.label}</span>
+      <Known subject={@subject}/>
     </span>
   </button>
 }

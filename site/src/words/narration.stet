@@ -7,6 +7,20 @@ pub fn distance(ground: Ground) -> Text {
   links.with_noun("link", "links")
 }
 
+// Such as "1–3", for grounds that are listed nearest first.
+pub fn span(grounds: [Ground]) -> Text {
+  nearest = grounds[0].links else return "firm"
+  farthest = grounds[grounds.size - 1].links else return "?"
+  if nearest == farthest { "{nearest}" } else { "{nearest}–{farthest}" }
+}
+
+// What follows from the two subjects that he mentioned.
+pub fn clue(exchange: Exchange) -> Text {
+  [first, second] = exchange.mentions() else return "This is part of it."
+  links = exchange.ground.links else return "So {first.label} and {second.label} are firm too."
+  "So {first.label} or {second.label} must be at {(links - 1).with_noun("link", "links")}."
+}
+
 pub table underfoot(ground: Ground) -> Str {
   :raw    => "The whole bog heaves."
   :sore   => "The ground shudders."

@@ -1,0 +1,61 @@
+// The notebook: your guess at what happened, and the clues that you have for it.
+import ../game
+import ../rules/subjects { Kind, Trouble, of_kind }
+import ../words/speech
+import ./marks { Known }
+
+pub view Notebook() {
+  <div class="notebook">
+    <p class="hint">
+      "It touches one person, one place and one time. Those three are 1 link away."
+    </p>
+    <GuessFields/>
+    <Confidences/>
+  </div>
+}
+
+pub view GuessFields() {
+  <div class="guess">
+    <Suspects kind={:person} question="Who?"/>
+    <Suspects kind={:place} question="Where?"/>
+    <Suspects kind={:time} question="When?"/>
+    <fieldset>
+      <legend>"What happened?"</legend>
+      for trouble in Trouble.all {
+        <button
+          aria-pressed={game.guess.trouble == trouble}
+          disabled={game.is_over}
+          on.click={game.suspect_trouble(trouble)}
+        >
+          if game.denied.has(trouble) { <s>{trouble.label}</s> } else { {trouble.label} }
+        </button>
+      }
+    </fieldset>
+  </div>
+}
+
+view Suspects(kind: Kind, question: Str) {
+  <fieldset>
+    <legend>{question}</legend>
+    for subject in of_kind(kind) {
+      <button
+        aria-pressed={game.guess.has(subject)}
+        disabled={game.is_over}
+        on.click={game.suspect(subject)}
+      >
+        <span>{subject.label}</span>
+        <Known subject={subject}/>
+      </button>
+    }
+  </fieldset>
+}
+
+pub view Confidences() {
+  <section class="confided">
+    <h3>"What he has let slip"</h3>
+    if game.confided.is_empty() {
+      <p class="hint">"Nothing yet. He only confides on soft ground, and only if he trusts you."</p>
+    }
+    for i, fact in game.confided key i { <p><q>{speech.words(fact)}</q></p> }
+  </section>
+}

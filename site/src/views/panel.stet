@@ -1,0 +1,41 @@
+// The panel beside the bog, which holds the talk and the notebook.
+import widgets/tabs
+import ../game
+import ./conversation { Conversation, Gauges }
+import ./notebook { Notebook }
+
+table Leaf | title: Str {
+  talk     | "The talk"
+  notebook | "Notebook"
+}
+
+pub view Panel() {
+  var leaf = Leaf.talk
+
+  // An answer shouldn't go unheard because the notebook was open.
+  task turn_to_the_talk {
+    restart on game.walk
+
+    @leaf = :talk
+  }
+
+  <aside class="panel">
+    <header><h1>"Soft Ground " <em>"with Uncle"</em></h1></header>
+    <Gauges/>
+    <tabs.Tabs
+      id="leaves"
+      aria-label="Panel"
+      items={Leaf.all}
+      selected={@leaf}
+      on.select={@leaf = value}
+    >
+      view label(tab) { {tab.title} }
+    </tabs.Tabs>
+    <tabs.Panel id="leaves">
+      match @leaf {
+        :talk => <Conversation/>
+        :notebook => <Notebook/>
+      }
+    </tabs.Panel>
+  </aside>
+}
