@@ -43,7 +43,7 @@ body { margin: 0; background: var(--peat); }
 .pencil { border: 1px dashed; background: var(--peat); color: var(--ground); font-weight: 400; line-height: 1.3; }
 
 /* The stage. A tussock's button covers its mound, and its tag hangs in front. */
-button.tussock {
+button.tussock, button.gate {
   position: absolute;
   display: block;
   width: 17.5cqw;
@@ -79,12 +79,14 @@ button.tussock {
   transition: background-color 0.3s, color 0.3s, scale 0.15s;
 }
 
-button.tussock.open { z-index: 1; cursor: pointer; }
+button.gate { width: 10cqw; translate: -50% -100%; }
+.gate .tag { top: 0; }
+button.tussock.open, button.gate.open { z-index: 1; cursor: pointer; }
 .open .tag { background: var(--cream); color: var(--peat); box-shadow: 0 2px 10px rgb(0 0 0 / 0.45); }
 .open:hover .tag { scale: 1.08; background: #fffaf0; }
 .underfoot .tag { background: var(--peat); box-shadow: 0 0 0 1px var(--lamp); }
 .tied .tag { box-shadow: 0 0 0 1.5px #fff3d0, 0 0 14px 2px rgb(255 230 170 / 0.6); }
-.tussock:focus-visible .tag { outline: 3px solid var(--lamp); outline-offset: 2px; }
+.stage :focus-visible .tag { outline: 3px solid var(--lamp); outline-offset: 2px; }
 
 .refusal { position: absolute; inset: 0.8rem 1rem auto; margin: 0; text-align: center; pointer-events: none; }
 .refusal span { display: inline-block; padding: 0.35em 1em; border-radius: 1em; background: var(--peat); }
@@ -146,6 +148,21 @@ button.tussock.open { z-index: 1; cursor: pointer; }
 .guess button[aria-pressed=true] { background: var(--cream); color: var(--peat); }
 .guess s { opacity: 0.6; }
 .confided q { display: block; margin-block: 0.3rem; color: #ffd9c7; font-style: italic; }
+
+/* The gate, and the ending. */
+.onward { display: flex; flex-wrap: wrap; align-items: center; gap: 0.5rem; padding: 0.7rem 1.4rem; border-top: 1px solid #332e23; }
+.onward > * { flex: 1 1 auto; }
+
+dialog.at-gate { width: min(46rem, 100vw - 1rem); max-width: none; background: var(--peat); color: var(--cream); }
+dialog::backdrop { background: rgb(8 10 20 / 0.55); }
+dialog header { display: flex; align-items: center; justify-content: space-between; gap: 1rem; }
+dialog h2, dialog p { margin: 0; }
+.at-gate .guess { grid-template-columns: repeat(auto-fit, minmax(min(19.6rem, 100%), 1fr)); gap: 0.7rem 1.4rem; margin: 0; }
+.choices { display: grid; grid-template-columns: 1fr 1fr; gap: 1.4rem; padding-top: 1rem; border-top: 1px solid #332e23; }
+.choices button { width: 100%; margin-bottom: 0.4rem; white-space: normal; }
+
+.farewell h2 { margin: 0.8rem 0 0; color: var(--lamp); font-size: 1.5rem; font-style: italic; font-weight: 400; }
+.epilogue { color: #d9cfb6; }
 
 @media (prefers-reduced-motion: no-preference) {
   .exchange > :not(.you) { animation: appear 0.6s 0.4s backwards; }

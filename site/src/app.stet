@@ -1,3 +1,5 @@
+import ./game
+import ./views/gate { GateDialog }
 import ./views/panel { Panel }
 import ./views/stage { Stage }
 
@@ -5,5 +7,6 @@ view Page() {
   <main class="game dark">
     <Stage/>
     <Panel/>
+    if game.is_choosing { <GateDialog/> }
   </main>
 }

@@ -1,7 +1,7 @@
 // The state of the page: the walk that's under way, and what you're pointing at.
 import router
 import ./rules/bog { Bog, BogNumber, Spot, bog_count }
-import ./rules/ending { Guess }
+import ./rules/ending { Choice, Guess }
 import ./rules/reckoning
 import ./rules/subjects { Subject, Trouble }
 import ./rules/walk { Reach, Walk }
@@ -10,6 +10,8 @@ pub var walk = Walk(Bog.numbered(bog_in_address() else random_bog()))
 
 pub var guess = Guess {}
 
+pub var is_choosing = false
+
 pub live is_over = @walk.parting is not none
 pub live confided = reckoning.confided(@walk)
 pub live denied = reckoning.denied(@walk)
@@ -17,7 +19,12 @@ pub live denied = reckoning.denied(@walk)
 var pointed_at: Subject? = none
 
 // The subject whose ties are drawn, and the subjects at their other ends.
-pub live in_view = if @pointed_at is none { @walk.exchanges.last()?.subject } else { @pointed_at }
+pub live in_view = if @pointed_at is none and not @is_over {
+  @walk.exchanges.last()?.subject
+} else {
+  @pointed_at
+}
+
 pub live tied_to_view = @in_view.map(subject => reckoning.heard_with(@walk, subject)) else []
 
 // Why the last step that you tried couldn't be taken.
@@ -37,4 +44,32 @@ pub fn suspect(subject: Subject) { @guess.toggle(subject) }
 
 pub fn suspect_trouble(trouble: Trouble) {
   @guess.trouble = if @guess.trouble == trouble { none } else { trouble }
+}
+
+pub fn go_to_gate() {
+  @is_choosing = @walk.is_at_gate() and not @is_over
+  @refusal = if @walk.is_at_gate() { none } else { :too_far }
+}
+
+pub fn leave_gate() { @is_choosing = false }
+
+pub fn name_it() { finish(:name_it(@guess.whole() else return)) }
+
+pub fn walk_around() { finish(:walk_around(@guess)) }
+
+fn finish(choice: Choice) {
+  _ = @walk.finish(choice)
+  @is_choosing = false
+}
+
+pub fn begin(number: BogNumber) {
+  @walk = Walk(Bog.numbered(number))
+  @guess = Guess {}
+  @refusal = none
+  router.replace("?bog={number}")
+}
+
+// Counts on by less than a full turn of the bogs, so that it's never the same one.
+pub fn begin_another() {
+  begin((@walk.bog.number + Random.below(bog_count - 1)) % bog_count + 1)
 }

@@ -9,6 +9,11 @@
 //     forge 3      curlews -     mill 4        Big Col -     dry summer 3
 import test_tabs { BrowserTab, css, open_blank_tab }
 
+// This way keeps to firm ground as far as it can, and ends with a trust of 10.
+pub const kind_way = ["Big Col", "the electric", "Cousin Davy", "bees", "the big wind", "the flood"]
+
+pub const the_truth = ["Nan Tully", "the chapel", "the comet", "a secret told"]
+
 pub fn open_bog() -> BrowserTab {
   tab = open_blank_tab()
   tab.resize(1360, 820)

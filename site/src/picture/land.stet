@@ -3,13 +3,13 @@ import browser
 import ./brush { Brush, Point, ramp, scatter }
 import ./color { Tone, between, hex }
 import ./grass { Clump }
+import ./places { gate }
 import ./sky { horizon, sun_x }
 
 const far_shore = 0.295
 const near_shore = 0.945
 const lamplight = hex(0xffc96b)
 
-pub const gate = Point { x: 0.5, y: 0.285 }
 const house = Point { x: 0.64, y: 0.262 }
 
 // Paints what lies behind the tussocks.

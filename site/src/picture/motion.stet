@@ -27,12 +27,15 @@ pub fn Motion.at_rest(walk: Walk) -> Motion {
     to: here,
     since_step: 60.0,
     steps: walk.exchanges.size,
-    dusk: F64(walk.exchanges.size) / F64(daylight),
+    dusk: if walk.parting is none { F64(walk.exchanges.size) / F64(daylight) } else { 1.0 },
     warmth: F64(walk.trust) / F64(most_trust),
   }
 }
 
-fn destination(walk: Walk) -> Point { places.tussock(walk.spot() else return places.near_bank) }
+fn destination(walk: Walk) -> Point {
+  if walk.parting is not none { return places.gate }
+  places.tussock(walk.spot() else return places.near_bank)
+}
 
 pub fn Motion.advance(edit self, walk: Walk, seconds: F64) {
   goal = Motion.at_rest(walk)

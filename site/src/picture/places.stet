@@ -4,6 +4,7 @@ import ./brush { Point, scatter }
 import ./color { between }
 
 pub const near_bank = Point { x: 0.4, y: 0.982 }
+pub const gate = Point { x: 0.5, y: 0.285 }
 
 // The rows draw together with distance, and no tussock is quite in line.
 pub fn tussock(spot: Spot) -> Point {

@@ -17,8 +17,8 @@ import ./walkers
 
 // `in_view` is the subject whose ties are shown.
 pub fn paint(brush: Brush, walk: Walk, motion: Motion, in_view: Subject?) {
-  underfoot = walk.exchanges.last()?.ground else Ground.firm
-  quake = F64(underfoot.tremor) * motion.jolt()
+  underfoot = if standing_on(walk) is some(spot) { felt(walk, spot) } else { none }
+  quake = F64(underfoot?.tremor else 0) * motion.jolt()
   brush.pen.translate(0, quake * 0.9 * (brush.time * 31.0).sin())
 
   sky.paint(brush)
@@ -28,19 +28,24 @@ pub fn paint(brush: Brush, walk: Walk, motion: Motion, in_view: Subject?) {
 
   land.paint_near(brush)
   if in_view is some(subject) and motion.hop() == 1.0 { paint_ties(brush, walk, subject) }
-  brush.pen.translate(sway(brush, walk, motion, walk.spot() else 0), 0)
+  if standing_on(walk) is some(spot) { brush.pen.translate(sway(brush, walk, motion, spot), 0) }
   walkers.paint(brush, motion, flinch: quake / 4.0)
 }
 
 // The picture learns of the ground only through this, so it can't give away what you haven't felt.
 fn felt(walk: Walk, spot: Spot) -> Ground? { reckoning.felt(walk, walk.bog.layout[spot]) }
 
+// It's none on either bank.
+fn standing_on(walk: Walk) -> Spot? {
+  if walk.parting is none { walk.spot() } else { none }
+}
+
 fn radius(brush: Brush, spot: Spot) -> F64 {
   62.0 * brush.unit() * places.scale(places.tussock(spot))
 }
 
 fn jolt(walk: Walk, motion: Motion, spot: Spot) -> F64 {
-  if walk.spot() == spot { motion.jolt() } else { 0.0 }
+  if standing_on(walk) == spot { motion.jolt() } else { 0.0 }
 }
 
 // How far to one side a tussock is at this instant, in pixels.
@@ -51,7 +56,7 @@ fn sway(brush: Brush, walk: Walk, motion: Motion, spot: Spot) -> F64 {
 
 fn paint_tremor(brush: Brush, walk: Walk, motion: Motion, spot: Spot) {
   ground = felt(walk, spot) else return
-  if walk.spot() == spot and motion.hop() < 1.0 { return }
+  if standing_on(walk) == spot and motion.hop() < 1.0 { return }
   at = brush.pixels(places.tussock(spot))
   waterline = Point { ..at, y: at.y + 0.12 * radius(brush, spot) }
   tremor.paint_rings(brush, waterline, radius(brush, spot), ground)

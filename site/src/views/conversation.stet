@@ -5,6 +5,7 @@ import ../rules/talk { most_trust }
 import ../words/narration
 import ../words/small_talk
 import ../words/speech
+import ./gate { Farewell }
 import ./marks { Mark }
 
 pub view Conversation() {
@@ -13,7 +14,7 @@ pub view Conversation() {
     role="log"
     aria-label="The talk"
     tabindex="0"
-    follow={game.walk.exchanges.size}
+    follow={game.walk.exchanges.size + (if game.is_over { 1 } else { 0 })}
   >
     <div class="opening">
       <p>
@@ -25,6 +26,7 @@ pub view Conversation() {
       <p><strong>"Step onto a tussock with a pale label."</strong></p>
     </div>
     for i, exchange in game.walk.exchanges key i { <Said exchange={exchange}/> }
+    if game.walk.parting is some(parting) { <Farewell parting={parting}/> }
   </div>
 }
 

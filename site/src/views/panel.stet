@@ -2,6 +2,7 @@
 import widgets/tabs
 import ../game
 import ./conversation { Conversation, Gauges }
+import ./gate { Onward }
 import ./notebook { Notebook }
 
 table Leaf | title: Str {
@@ -37,5 +38,6 @@ pub view Panel() {
         :notebook => <Notebook/>
       }
     </tabs.Panel>
+    <Onward/>
   </aside>
 }

@@ -10,10 +10,24 @@ pub view Stage() {
   <section class="stage" aria-label="The bog">
     <Canvas/>
     for spot in all_spots { <Tussock spot={spot}/> }
+    if not game.is_over { <Gate/> }
     <p class="refusal" role="status">
       if game.refusal is some(reach) { <span>{narration.refusal(reach)}</span> }
     </p>
   </section>
+}
+
+view Gate() {
+  <button
+    class="plain gate"
+    class.open={game.walk.is_at_gate()}
+    style.left="{places.gate.x * 100.0}%"
+    style.top="{places.gate.y * 100.0}%"
+    tabindex={if game.walk.is_at_gate() { 0 } else { -1 }}
+    on.click={game.go_to_gate()}
+  >
+    <span class="tag">"the gate"</span>
+  </button>
 }
 
 view Tussock(spot: Spot) {

@@ -1,0 +1,64 @@
+// The choice at the far gate, and how it turned out.
+import widgets/dialog
+import ../game
+import ../rules/ending { Parting, warm_trust }
+import ../rules/talk { trust_needed }
+import ../words/endings
+import ../words/speech
+import ./notebook { Confidences, GuessFields }
+
+pub view GateDialog() {
+  <dialog.Dialog class="at-gate dark" aria-labelledby="gate-title" on.close={game.leave_gate()}>
+    <header>
+      <h2 id="gate-title">"He stops with his hand on the gate."</h2>
+      <button class="ghost" on.click={game.leave_gate()}>"Not yet"</button>
+    </header>
+    <p class="hint">"Mark what you think is down there. His trust stands at {game.walk.trust}."</p>
+    <GuessFields/>
+    <Confidences/>
+    <div class="choices">
+      <div>
+        <button class="primary" disabled={game.guess.whole() is none} on.click={game.name_it()}>
+          "Name it"
+        </button>
+        <p class="hint">
+          "Mark all four, and say it aloud. If you're right, and his trust is at least "
+          "{trust_needed(0)}, he'll tell you everything."
+        </p>
+      </div>
+      <div>
+        <button class="primary" on.click={game.walk_around()}>"Walk him around it"</button>
+        <p class="hint">
+          "Say nothing. It's a kindness if his trust is at least {warm_trust}, and more so if "
+          "you've marked who, where and when."
+        </p>
+      </div>
+    </div>
+  </dialog.Dialog>
+}
+
+pub view Farewell(parting: Parting) {
+  <article class="exchange farewell">
+    <p class="you">"“{endings.last_words(parting.choice)}”"</p>
+    if parting.reply is some(reply) { <p class="him reply">"“{speech.words(reply)}”"</p> }
+    <h2>{endings.title(parting.ending)}</h2>
+    <p class="epilogue">{endings.epilogue(parting.ending)}</p>
+  </article>
+}
+
+// What there is to do next, apart from taking a step.
+pub view Onward() {
+  if game.is_over {
+    <footer class="onward">
+      <button on.click={game.begin(game.walk.bog.number)}>"Walk it again"</button>
+      <button on.click={game.begin_another()}>"Another bog"</button>
+    </footer>
+  } else if game.walk.is_at_gate() {
+    <footer class="onward">
+      <p class="hint">
+        if game.walk.light() == 0 { "The light has gone." } else { "There's light to linger by." }
+      </p>
+      <button class="primary" on.click={game.go_to_gate()}>"Go to the gate"</button>
+    </footer>
+  }
+}

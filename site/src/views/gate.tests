@@ -1,0 +1,87 @@
+import test_tabs { BrowserTab, css }
+import ../playing { gauges, kind_way, open_bog, raise, suspect, the_truth }
+
+with test_tabs
+
+// This way treads on the chapel and on Nan, and ends with a trust of 0.
+const clumsy_way = [
+  "the mill", "the chapel", "Cousin Davy", "Nan Tully", "the big wind", "his bicycle",
+]
+
+fn at_gate(way: [Str], guess: [Str]) -> BrowserTab {
+  tab = open_bog()
+  raise(tab, way)
+  tab.click("Go to the gate")
+  suspect(tab, guess)
+  tab
+}
+
+fn ending(tab: BrowserTab) -> List<Text> { tab.texts(css(".farewell h2")) }
+
+test "naming it rightly, with his trust, brings out the story" {
+  tab = at_gate(kind_way, the_truth)
+  tab.click("Name it")
+  expect ending(tab) == ["Out of the ground"]
+  expect tab.texts(css(".farewell .you"))
+    == ["“Nan Tully, the chapel and the comet. It was a secret told. Wasn't it?”"]
+  expect tab.has_text(
+    css(".reply"),
+    "It was the year of the comet. There was a thing Nan Tully told me",
+  )
+  expect tab.count(css(".tussock.open")) == 0 and tab.count(css("dialog")) == 0
+}
+
+test "naming it rightly without his trust gets two words" {
+  tab = at_gate(clumsy_way, the_truth)
+  tab.click("Name it")
+  expect ending(tab) == ["Too soon"] and tab.texts(css(".reply")) == ["“It was.”"]
+}
+
+test "naming the wrong thing is denied" {
+  tab = at_gate(kind_way, ["Nan Tully", "the chapel", "the comet", "a fire"])
+  tab.click("Name it")
+  expect ending(tab) == ["The wrong grave"] and tab.has_text(css(".reply"), "No.")
+}
+
+test "half a guess can't be named, but three subjects are enough to walk him around it" {
+  tab = at_gate(kind_way, the_truth[..3])
+  expect tab.is_disabled("Name it")
+  tab.click("Walk him around it")
+  expect ending(tab) == ["The long way round"] and tab.count(css(".reply")) == 0
+}
+
+test "keeping silent with no guess is warm or cold by his trust" {
+  (way, title) = each((kind_way, "Good company"), (clumsy_way, "Only a walk"))
+  tab = at_gate(way, [])
+  tab.click("Walk him around it")
+  expect ending(tab) == [title]
+}
+
+test "you can turn back from the gate, and your guess is kept" {
+  tab = at_gate(kind_way, ["Nan Tully"])
+  tab.press("escape")
+  raise(tab, ["the winter he left"])
+  tab.click("the gate")
+  expect tab.texts(css("dialog [aria-pressed=true]")) == ["Nan Tully"]
+  tab.click("Not yet")
+  expect ending(tab).is_empty() and gauges(tab) == ["10", "8"]
+}
+
+test "the gate can't be reached from the middle of the bog" {
+  tab = open_bog()
+  raise(tab, kind_way[..5])
+  tab.click("the gate")
+  expect tab.count(css("dialog")) == 0 and tab.has_text(css(".refusal"), "too far")
+}
+
+test "a new walk forgets the last one, in the same bog or in another" {
+  (button, is_same) = each(("Walk it again", true), ("Another bog", false))
+  tab = at_gate(kind_way, the_truth)
+  layout = tab.texts(css(".tussock .name"))
+  tab.click("Name it")
+  tab.click(button)
+  expect gauges(tab) == ["2", "15"] and tab.count(css(".exchange")) == 0
+  expect (tab.texts(css(".tussock .name")) == layout) == is_same
+  tab.click("Notebook")
+  expect tab.count(css(".guess [aria-pressed=true]")) == 0
+}
