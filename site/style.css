@@ -88,6 +88,11 @@ button.tussock.open, button.gate.open { z-index: 1; cursor: pointer; }
 .tied .tag { box-shadow: 0 0 0 1.5px #fff3d0, 0 0 14px 2px rgb(255 230 170 / 0.6); }
 .stage :focus-visible .tag { outline: 3px solid var(--lamp); outline-offset: 2px; }
 
+.under button.tussock { translate: -50% -35%; }
+.under .tag { top: 48%; background: #140f0b; }
+.legend { position: absolute; inset: 1.5cqh 3rem auto; margin: 0; color: var(--faded); font-size: clamp(12px, 1.7cqw, 17px); line-height: 1.2; text-align: center; }
+.truth { position: absolute; inset: 92% 0.5rem auto; margin: 0; color: #ffe3c2; font-size: clamp(13px, 2.3cqw, 22px); font-style: italic; line-height: 1.2; text-align: center; }
+
 .refusal { position: absolute; inset: 0.8rem 1rem auto; margin: 0; text-align: center; pointer-events: none; }
 .refusal span { display: inline-block; padding: 0.35em 1em; border-radius: 1em; background: var(--peat); }
 
@@ -152,6 +157,7 @@ button.tussock.open, button.gate.open { z-index: 1; cursor: pointer; }
 /* The gate, and the ending. */
 .onward { display: flex; flex-wrap: wrap; align-items: center; gap: 0.5rem; padding: 0.7rem 1.4rem; border-top: 1px solid #332e23; }
 .onward > * { flex: 1 1 auto; }
+.onward .look { flex-basis: 100%; }
 
 dialog.at-gate { width: min(46rem, 100vw - 1rem); max-width: none; background: var(--peat); color: var(--cream); }
 dialog::backdrop { background: rgb(8 10 20 / 0.55); }
@@ -165,6 +171,8 @@ dialog h2, dialog p { margin: 0; }
 .epilogue { color: #d9cfb6; }
 
 @media (prefers-reduced-motion: no-preference) {
+  button.tussock { transition: left 1.2s ease-in-out, top 1.2s ease-in-out; }
+  .legend, .truth { animation: appear 0.8s 1.1s backwards; }
   .exchange > :not(.you) { animation: appear 0.6s 0.4s backwards; }
   .exchange > .confidence { animation-delay: 1.3s; }
 }

@@ -1,6 +1,7 @@
 // The state of the page: the walk that's under way, and what you're pointing at.
 import router
 import ./rules/bog { Bog, BogNumber, Spot, bog_count }
+import ./rules/chains { shortest_chain }
 import ./rules/ending { Choice, Guess }
 import ./rules/reckoning
 import ./rules/subjects { Subject, Trouble }
@@ -11,6 +12,9 @@ pub var walk = Walk(Bog.numbered(bog_in_address() else random_bog()))
 pub var guess = Guess {}
 
 pub var is_choosing = false
+
+// Whether you're looking at the history under the bog.
+pub var is_under = false
 
 pub live is_over = @walk.parting is not none
 pub live confided = reckoning.confided(@walk)
@@ -25,7 +29,15 @@ pub live in_view = if @pointed_at is none and not @is_over {
   @pointed_at
 }
 
-pub live tied_to_view = @in_view.map(subject => reckoning.heard_with(@walk, subject)) else []
+pub live tied_to_view = @in_view.map(subject => ties_shown(@walk, subject, @is_under)) else []
+
+fn ties_shown(walk: Walk, subject: Subject, is_under: Bool) -> List<Subject> {
+  if is_under {
+    shortest_chain(walk.bog.history, subject)
+  } else {
+    reckoning.heard_with(walk, subject)
+  }
+}
 
 // Why the last step that you tried couldn't be taken.
 pub var refusal: Reach? = none
@@ -62,10 +74,16 @@ fn finish(choice: Choice) {
   @is_choosing = false
 }
 
+pub fn look_under(is_under: Bool) {
+  @is_under = is_under and @is_over
+  @refusal = none
+}
+
 pub fn begin(number: BogNumber) {
   @walk = Walk(Bog.numbered(number))
   @guess = Guess {}
   @refusal = none
+  @is_under = false
   router.replace("?bog={number}")
 }
 

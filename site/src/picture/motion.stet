@@ -9,6 +9,7 @@ import ./places
 // These are in seconds.
 const hop_time = 0.5
 const quake_time = 2.6
+const descent_time = 1.2
 
 pub type Motion {
   from: Point,
@@ -17,10 +18,12 @@ pub type Motion {
   steps: Int,
   pub readonly dusk: F64,
   pub readonly warmth: F64,
+  // How far the view has sunk under the bog, from 0 to 1.
+  pub readonly descent: F64,
 }
 
 // A picture that has caught up with the walk.
-pub fn Motion.at_rest(walk: Walk) -> Motion {
+pub fn Motion.at_rest(walk: Walk, is_under: Bool = false) -> Motion {
   here = destination(walk)
   Motion {
     from: here,
@@ -29,6 +32,7 @@ pub fn Motion.at_rest(walk: Walk) -> Motion {
     steps: walk.exchanges.size,
     dusk: if walk.parting is none { F64(walk.exchanges.size) / F64(daylight) } else { 1.0 },
     warmth: F64(walk.trust) / F64(most_trust),
+    descent: if is_under { 1.0 } else { 0.0 },
   }
 }
 
@@ -37,8 +41,8 @@ fn destination(walk: Walk) -> Point {
   places.tussock(walk.spot() else return places.near_bank)
 }
 
-pub fn Motion.advance(edit self, walk: Walk, seconds: F64) {
-  goal = Motion.at_rest(walk)
+pub fn Motion.advance(edit self, walk: Walk, seconds: F64, is_under: Bool = false) {
+  goal = Motion.at_rest(walk, is_under)
   if goal.steps < @steps {
     self = goal
     return
@@ -56,6 +60,7 @@ pub fn Motion.advance(edit self, walk: Walk, seconds: F64) {
   catch_up = 1.0 - (-1.8 * seconds).exp()
   @dusk = between(@dusk, goal.dusk, catch_up)
   @warmth = between(@warmth, goal.warmth, catch_up)
+  @descent += (goal.descent - @descent).clamp(-seconds / descent_time, seconds / descent_time)
 }
 
 // How far through the hop someone is who sets off `lag` seconds after you, from 0 to 1.

@@ -5,7 +5,8 @@ import ../rules/history { Ground }
 import ../rules/reckoning
 import ../rules/subjects { Subject }
 import ../rules/walk { Walk }
-import ./brush { Brush, Point }
+import ./brush { Brush, Point, ramp }
+import ./cutting
 import ./land
 import ./motion { Motion, swing }
 import ./places
@@ -17,6 +18,19 @@ import ./walkers
 
 // `in_view` is the subject whose ties are shown.
 pub fn paint(brush: Brush, walk: Walk, motion: Motion, in_view: Subject?) {
+  drop = (1.0 - cutting.surface) * brush.height
+  brush.pen.translate(0, -drop * ramp(motion.descent, 0.0, 1.0))
+  if motion.descent == 0.0 {
+    paint_bog(brush, walk, motion, in_view)
+    return
+  }
+
+  paint_bog(brush, walk, motion, none)
+  brush.pen.translate(0, drop)
+  cutting.paint(brush, walk, in_view)
+}
+
+fn paint_bog(brush: Brush, walk: Walk, motion: Motion, in_view: Subject?) {
   underfoot = if standing_on(walk) is some(spot) { felt(walk, spot) } else { none }
   quake = F64(underfoot?.tremor else 0) * motion.jolt()
   brush.pen.translate(0, quake * 0.9 * (brush.time * 31.0).sin())

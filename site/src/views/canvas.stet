@@ -8,7 +8,9 @@ import ../picture/scene
 pub view Canvas() {
   <canvas
     role="img"
-    aria-label="A bog in the evening, with a house on the far side"
+    aria-label={
+      if game.is_under { "The history under the bog" } else { "A bog, with a house beyond it" }
+    }
     on.mount={await animate(element)}
   ></canvas>
 }
@@ -19,12 +21,12 @@ fn animate(canvas: HTMLCanvasElement) {
   var last_frame = await Window.next_frame()
   loop {
     now = await Window.next_frame()
-    motion.advance(game.walk, (now - last_frame) / 1000.0)
+    motion.advance(game.walk, (now - last_frame) / 1000.0, game.is_under)
     last_frame = now
 
     // For someone who asks for less motion, time stands still, and the rings show each tremor.
     is_still = Window.matches_media("(prefers-reduced-motion: reduce)")
-    if is_still { motion = Motion.at_rest(game.walk) }
+    if is_still { motion = Motion.at_rest(game.walk, game.is_under) }
     time = if is_still { 0.0 } else { now / 1000.0 }
 
     (width, height) = fit(canvas, pen)

@@ -50,6 +50,9 @@ pub view Farewell(parting: Parting) {
 pub view Onward() {
   if game.is_over {
     <footer class="onward">
+      <button class="primary look" on.click={game.look_under(not game.is_under)}>
+        if game.is_under { "Come back up" } else { "Look under the bog" }
+      </button>
       <button on.click={game.begin(game.walk.bog.number)}>"Walk it again"</button>
       <button on.click={game.begin_another()}>"Another bog"</button>
     </footer>

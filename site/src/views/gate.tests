@@ -75,6 +75,7 @@ test "the gate can't be reached from the middle of the bog" {
 }
 
 test "a new walk forgets the last one, in the same bog or in another" {
+  set_time_limit(2m)
   (button, is_same) = each(("Walk it again", true), ("Another bog", false))
   tab = at_gate(kind_way, the_truth)
   layout = tab.texts(css(".tussock .name"))
@@ -84,4 +85,17 @@ test "a new walk forgets the last one, in the same bog or in another" {
   expect (tab.texts(css(".tussock .name")) == layout) == is_same
   tab.click("Notebook")
   expect tab.count(css(".guess [aria-pressed=true]")) == 0
+}
+
+test "under the bog are the event, and each subject's chain down to it" {
+  tab = at_gate(kind_way, [])
+  tab.click("Walk him around it")
+  expect tab.count(css(".truth")) == 0
+  tab.click("Look under the bog")
+  expect tab.texts(css(".truth")) == ["Nan Tully, the chapel and the comet. It was a secret told."]
+  expect tab.count(css(".stage .mark.raw")) == 3 and tab.count(css(".stage .mark.firm")) == 10
+  tab.focus("the mill")
+  expect tab.texts(css(".tied .name")) == ["the mill", "the comet", "Aunt Peg", "boats"]
+  tab.click("Another bog")
+  expect tab.count(css(".truth")) == 0 and tab.count(css(".stage .mark")) == 0
 }

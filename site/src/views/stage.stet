@@ -1,15 +1,33 @@
 // The bog: its picture, and a button over each tussock.
 import ../game
+import ../picture/brush { Point }
+import ../picture/cutting
 import ../picture/places
 import ../rules/bog { Spot, all_spots }
+import ../words/endings
 import ../words/narration
 import ./canvas { Canvas }
-import ./marks { Known }
+import ./marks { Known, Mark }
 
 pub view Stage() {
-  <section class="stage" aria-label="The bog">
+  live buried = cutting.lay_out(game.walk.bog.history)
+
+  <section class="stage" class.under={game.is_under} aria-label="The bog">
     <Canvas/>
-    for spot in all_spots { <Tussock spot={spot}/> }
+    for spot in all_spots {
+      place = if game.is_under {
+        @buried[Int(game.walk.bog.layout[spot])]
+      } else {
+        places.tussock(spot)
+      }
+      <Tussock spot={spot} place={place}/>
+    }
+    if game.is_under {
+      <p class="legend">
+        "Point at a subject to follow its chain. The filled knots are the ones you raised."
+      </p>
+      <p class="truth">{endings.summary(game.walk.bog.history.event)}</p>
+    }
     if not game.is_over { <Gate/> }
     <p class="refusal" role="status">
       if game.refusal is some(reach) { <span>{narration.refusal(reach)}</span> }
@@ -30,20 +48,19 @@ view Gate() {
   </button>
 }
 
-view Tussock(spot: Spot) {
+view Tussock(spot: Spot, place: Point) {
   live subject = game.walk.bog.layout[spot]
   live reach = game.walk.reach(spot)
-  live place = places.tussock(spot)
 
   <button
     class="plain tussock {@reach.name}"
     class.tied={game.tied_to_view.has(@subject)}
-    style.left="{@place.x * 100.0}%"
-    style.top="{@place.y * 100.0}%"
+    style.left="{place.x * 100.0}%"
+    style.top="{place.y * 100.0}%"
     aria-label={@subject.label}
     aria-describedby="tag-{spot}"
-    tabindex={if @reach == :open { 0 } else { -1 }}
-    on.click={game.step(spot)}
+    tabindex={if @reach == :open or game.is_under { 0 } else { -1 }}
+    on.click={if game.is_under { game.point_at(@subject) } else { game.step(spot) }}
     on.pointerenter={game.point_at(@subject)}
     on.pointerleave={game.point_at(none)}
     on.focus={game.point_at(@subject)}
@@ -51,7 +68,11 @@ view Tussock(spot: Spot) {
   >
     <span class="tag" id="tag-{spot}">
       <span class="name">{@subject.label}</span>
-      <Known subject={@subject}/>
+      if game.is_under {
+        <span class="sr-only"><Mark ground={game.walk.bog.history.ground(@subject)}/></span>
+      } else {
+        <Known subject={@subject}/>
+      }
     </span>
   </button>
 }
