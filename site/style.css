@@ -88,6 +88,10 @@ button.tussock.open, button.gate.open { z-index: 1; cursor: pointer; }
 .tied .tag { box-shadow: 0 0 0 1.5px #fff3d0, 0 0 14px 2px rgb(255 230 170 / 0.6); }
 .stage :focus-visible .tag { outline: 3px solid var(--lamp); outline-offset: 2px; }
 
+/* Once the walk is over, the tags step back from the picture. */
+.over .tag { opacity: 0.3; transition: opacity 1.2s; }
+.over .tied .tag, .over :hover > .tag, .under .tag { opacity: 1; }
+
 .under button.tussock { translate: -50% -35%; }
 .under .tag { top: 48%; background: #140f0b; }
 .legend { position: absolute; inset: 1.5cqh 3rem auto; margin: 0; color: var(--faded); font-size: clamp(12px, 1.7cqw, 17px); line-height: 1.2; text-align: center; }
@@ -134,7 +138,7 @@ button.tussock.open, button.gate.open { z-index: 1; cursor: pointer; }
 /* The notebook. */
 .guess { display: grid; gap: 0.7rem; margin-block: 0.7rem; }
 .guess fieldset { display: grid; grid-template-columns: repeat(auto-fill, minmax(9.6rem, 1fr)); gap: 4px; margin: 0; padding: 0; border: 0; }
-.guess legend, .confided h3 { margin: 0 0 0.2rem; padding: 0; color: var(--lamp); font-size: 1rem; font-weight: 400; }
+.guess legend, .evidence h3 { margin: 0 0 0.2rem; padding: 0; color: var(--lamp); font-size: 1rem; font-weight: 400; }
 
 .guess button {
   justify-content: space-between;
@@ -152,7 +156,9 @@ button.tussock.open, button.gate.open { z-index: 1; cursor: pointer; }
 .guess button:hover { border-color: var(--faded); }
 .guess button[aria-pressed=true] { background: var(--cream); color: var(--peat); }
 .guess s { opacity: 0.6; }
-.confided q { display: block; margin-block: 0.3rem; color: #ffd9c7; font-style: italic; }
+.evidence { display: grid; gap: 0.7rem 1.4rem; font-size: 0.95rem; line-height: 1.35; }
+.evidence p + p { margin-top: 0.3rem; }
+.confided q { color: #ffd9c7; font-style: italic; }
 
 /* The gate, and the ending. */
 .onward { display: flex; flex-wrap: wrap; align-items: center; gap: 0.5rem; padding: 0.7rem 1.4rem; border-top: 1px solid #332e23; }
@@ -161,9 +167,9 @@ button.tussock.open, button.gate.open { z-index: 1; cursor: pointer; }
 
 dialog.at-gate { width: min(46rem, 100vw - 1rem); max-width: none; background: var(--peat); color: var(--cream); }
 dialog::backdrop { background: rgb(8 10 20 / 0.55); }
-dialog header { display: flex; align-items: center; justify-content: space-between; gap: 1rem; }
+dialog header { display: flex; margin: 0; align-items: center; justify-content: space-between; gap: 1rem; }
 dialog h2, dialog p { margin: 0; }
-.at-gate .guess { grid-template-columns: repeat(auto-fit, minmax(min(19.6rem, 100%), 1fr)); gap: 0.7rem 1.4rem; margin: 0; }
+.at-gate .guess, .at-gate .evidence { grid-template-columns: repeat(auto-fit, minmax(min(19.6rem, 100%), 1fr)); gap: 0.7rem 1.4rem; margin-block: 0.9rem; }
 .choices { display: grid; grid-template-columns: 1fr 1fr; gap: 1.4rem; padding-top: 1rem; border-top: 1px solid #332e23; }
 .choices button { width: 100%; margin-bottom: 0.4rem; white-space: normal; }
 

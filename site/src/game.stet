@@ -18,6 +18,7 @@ pub var is_under = false
 
 pub live is_over = @walk.parting is not none
 pub live confided = reckoning.confided(@walk)
+pub live leads = reckoning.leads(@walk)
 pub live denied = reckoning.denied(@walk)
 
 var pointed_at: Subject? = none

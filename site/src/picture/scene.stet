@@ -54,6 +54,9 @@ fn standing_on(walk: Walk) -> Spot? {
   if walk.parting is none { walk.spot() } else { none }
 }
 
+// Once he has told the story, nothing trembles any more.
+fn is_at_peace(walk: Walk) -> Bool { walk.parting?.ending is some(:told) }
+
 fn radius(brush: Brush, spot: Spot) -> F64 {
   62.0 * brush.unit() * places.scale(places.tussock(spot))
 }
@@ -65,12 +68,14 @@ fn jolt(walk: Walk, motion: Motion, spot: Spot) -> F64 {
 // How far to one side a tussock is at this instant, in pixels.
 fn sway(brush: Brush, walk: Walk, motion: Motion, spot: Spot) -> F64 {
   ground = felt(walk, spot) else return 0.0
+  if is_at_peace(walk) { return 0.0 }
   swing(ground, jolt(walk, motion, spot)) * radius(brush, spot) * (brush.time * 23.0).sin()
 }
 
 fn paint_tremor(brush: Brush, walk: Walk, motion: Motion, spot: Spot) {
   ground = felt(walk, spot) else return
   if standing_on(walk) == spot and motion.hop() < 1.0 { return }
+  if is_at_peace(walk) { return }
   at = brush.pixels(places.tussock(spot))
   waterline = Point { ..at, y: at.y + 0.12 * radius(brush, spot) }
   tremor.paint_rings(brush, waterline, radius(brush, spot), ground)
@@ -85,7 +90,7 @@ fn paint_tussock(brush: Brush, walk: Walk, motion: Motion, spot: Spot) {
     radius: radius(brush, spot),
     seed: spot,
     shiver: -2.5 * shift / radius(brush, spot),
-    is_in_flower: felt(walk, spot) is some(:firm),
+    is_in_flower: is_at_peace(walk) or felt(walk, spot) is some(:firm),
   }
 
   tussocks.paint(brush, tussock)

@@ -2,7 +2,7 @@
 import ./history { Ground, Tie, can_be_tied }
 import ./subjects { Subject, Trouble }
 import ./talk { Statement }
-import ./walk { Walk }
+import ./walk { Exchange, Walk }
 
 // The ground at a subject that you've raised.
 pub fn felt(walk: Walk, subject: Subject) -> Ground? {
@@ -32,6 +32,17 @@ fn could_be(walk: Walk, subject: Subject, ground: Ground, ties: [Tie]) -> Bool {
 // The subjects that he has tied to this one.
 pub fn heard_with(walk: Walk, subject: Subject) -> List<Subject> {
   walk.heard_ties().filter(tie => tie.has(subject)).map(tie => tie.far_end(subject))
+}
+
+// His first answer on each subject at two links. Each of these names one of the event's subjects.
+pub fn leads(walk: Walk) -> List<Exchange> {
+  var found = List<Exchange>()
+  for exchange in walk.exchanges {
+    is_new = not found.any(earlier => earlier.subject == exchange.subject)
+    if exchange.ground == :sore and is_new { found.push(exchange) }
+  }
+
+  found
 }
 
 // The painful facts that he has volunteered, each of them once.

@@ -1,5 +1,5 @@
 import test_tabs { BrowserTab, css, wait }
-import ../playing { open_bog, raise }
+import ../playing { open_bog, raise, suspect, the_truth }
 
 with test_tabs
 
@@ -53,4 +53,18 @@ test "the sky darkens as the steps are spent" {
 
   wait(3s)
   expect tab.color_at(css("canvas"), 900.0, 100.0).g < before.g - 50
+}
+
+test "the bog is still once he has told the story, and not after any other ending" {
+  set_time_limit(2m)
+  (choice, rings_left) = each(("Name it", 0), ("Walk him around it", 1))
+  tab = open_bog()
+  raise(tab, [
+    "the mill", "Big Col", "the electric", "Cousin Davy", "bees", "the big wind", "the flood",
+  ])
+  tab.click("Go to the gate")
+  suspect(tab, the_truth)
+  tab.click(choice)
+  wait(2s)
+  expect rings(tab, "the mill") == rings_left
 }

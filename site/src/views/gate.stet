@@ -5,7 +5,7 @@ import ../rules/ending { Parting, warm_trust }
 import ../rules/talk { trust_needed }
 import ../words/endings
 import ../words/speech
-import ./notebook { Confidences, GuessFields }
+import ./notebook { Evidence, GuessFields }
 
 pub view GateDialog() {
   <dialog.Dialog class="at-gate dark" aria-labelledby="gate-title" on.close={game.leave_gate()}>
@@ -15,7 +15,7 @@ pub view GateDialog() {
     </header>
     <p class="hint">"Mark what you think is down there. His trust stands at {game.walk.trust}."</p>
     <GuessFields/>
-    <Confidences/>
+    <Evidence/>
     <div class="choices">
       <div>
         <button class="primary" disabled={game.guess.whole() is none} on.click={game.name_it()}>

@@ -1,6 +1,7 @@
 // The notebook: your guess at what happened, and the clues that you have for it.
 import ../game
 import ../rules/subjects { Kind, Trouble, of_kind }
+import ../words/narration
 import ../words/speech
 import ./marks { Known }
 
@@ -10,7 +11,7 @@ pub view Notebook() {
       "It touches one person, one place and one time. Those three are 1 link away."
     </p>
     <GuessFields/>
-    <Confidences/>
+    <Evidence/>
   </div>
 }
 
@@ -50,12 +51,23 @@ view Suspects(kind: Kind, question: Str) {
   </fieldset>
 }
 
-pub view Confidences() {
-  <section class="confided">
-    <h3>"What he has let slip"</h3>
-    if game.confided.is_empty() {
-      <p class="hint">"Nothing yet. He only confides on soft ground, and only if he trusts you."</p>
-    }
-    for i, fact in game.confided key i { <p><q>{speech.words(fact)}</q></p> }
-  </section>
+pub view Evidence() {
+  <div class="evidence">
+    <section class="leads">
+      <h3>"Your best leads"</h3>
+      if game.leads.is_empty() {
+        <p class="hint">"None yet. Look for subjects at 2 links."</p>
+      }
+      for i, exchange in game.leads key i { <p>{narration.lead(exchange)}</p> }
+    </section>
+    <section class="confided">
+      <h3>"What he has let slip"</h3>
+      if game.confided.is_empty() {
+        <p class="hint">
+          "Nothing yet. He only confides on soft ground, and only if he trusts you."
+        </p>
+      }
+      for i, fact in game.confided key i { <p><q>{speech.words(fact)}</q></p> }
+    </section>
+  </div>
 }

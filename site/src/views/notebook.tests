@@ -49,3 +49,10 @@ test "a step turns back from the notebook to the talk" {
   raise(tab, ["curlews"])
   expect tab.count(css(".him")) == 1
 }
+
+test "the notebook lists each lead from two links once" {
+  tab = open_bog()
+  raise(tab, ["the forge", "cutting turf", "the comet", "cutting turf"])
+  tab.click("Notebook")
+  expect tab.texts(css(".leads p")) == ["From cutting turf: the chapel or the big wind."]
+}

@@ -12,7 +12,7 @@ import ./marks { Known, Mark }
 pub view Stage() {
   live buried = cutting.lay_out(game.walk.bog.history)
 
-  <section class="stage" class.under={game.is_under} aria-label="The bog">
+  <section class="stage" class.over={game.is_over} class.under={game.is_under} aria-label="The bog">
     <Canvas/>
     for spot in all_spots {
       place = if game.is_under {

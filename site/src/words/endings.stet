@@ -25,7 +25,7 @@ pub table title(ending: Ending) -> Str {
 }
 
 pub table epilogue(ending: Ending) -> Str {
-  :told         => "He stays at the gate a long time, and you stay with him. When he lifts the latch he looks older, and lighter. Behind you, for once, the bog is perfectly still."
+  :told         => "He stays at the gate a long time, and you stay with him. When he lifts the latch he looks older, and lighter. Behind you, for once, the bog is perfectly still, and white with cotton."
   :too_soon     => "You have it right, and it does neither of you any good. He goes in ahead of you. He might have told you the rest, if you had walked more firm ground together first."
   :mistaken     => "He looks at you with something like relief, and something like disappointment. Whatever is down there will keep. Things do, in a bog."
   :understood   => "You know where it lies, and he knows that you know. All evening you steer the talk around three things, and never once look at them. Going up to bed, he rests his hand on your head."

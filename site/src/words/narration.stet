@@ -21,6 +21,10 @@ pub fn clue(exchange: Exchange) -> Text {
   "So {first.label} or {second.label} must be at {(links - 1).with_noun("link", "links")}."
 }
 
+pub fn lead(exchange: Exchange) -> Text {
+  "From {exchange.subject.label}: {exchange.mentions().map(it => Text(it.label)).join(" or ")}."
+}
+
 pub table underfoot(ground: Ground) -> Str {
   :raw    => "The whole bog heaves."
   :sore   => "The ground shudders."

@@ -54,7 +54,7 @@ pub fn scars(trouble: Trouble) -> List<Str> {
       "I used to be a great talker, you know.",
       "I haven't taken a drink in company for forty years.",
       "Don't ever tell me anything you'd want kept.",
-      "I made a whole room laugh, once, and I hear it yet.",
+      "I made a whole crowd laugh, once, and I hear it yet.",
       "You can't put a thing back in your mouth.",
     ]
   }
@@ -90,7 +90,7 @@ pub fn story(event: Event) -> Text {
     :letter => "I was handed a letter at {place}, to bring to {who}. It was the offer of a place in Boston. I couldn't face being left behind, so I put it in my coat, and I have it yet."
     :promise => "It was to be Canada, for {who} and me. We swore we'd meet at {place} at six, with our bags. I got as far as the wall. I watched from behind it for three hours, and then I went home, and neither of us ever went."
     :fall => "I was footing a ladder at {place}, with {who} at the top of it. Someone called me, and I let go and turned round. That leg was never right after. I said that a rung broke, and that night I went back and broke one."
-    :secret => "There was a thing {who} told me and nobody else living. I had drink taken at {place}, and the room was going my way, and I gave it to them, with the voice and all. Then I saw who was standing in the door."
+    :secret => "There was a thing {who} told me and nobody else living. There was a crowd outside {place}, and I had drink taken and had them laughing, so I gave it to them, with the voice and all. Then I saw who was standing at the back."
   }
 
   "It was {time}. {middle} I never said that out loud before."
