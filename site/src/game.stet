@@ -1,29 +1,36 @@
-// The state of the page: the walk that's under way, and what you're pointing at.
+// The state of the page: the walk that's under way, your guess, and what you're looking at.
 import router
+import storage
 import ./rules/bog { Bog, BogNumber, Spot, bog_count }
 import ./rules/chains { shortest_chain }
-import ./rules/ending { Choice, Guess }
+import ./rules/diary { Diary }
+import ./rules/ending { Choice, Ending, Guess }
 import ./rules/reckoning
 import ./rules/subjects { Subject, Trouble }
 import ./rules/walk { Reach, Walk }
 
-pub var walk = Walk(Bog.numbered(bog_in_address() else random_bog()))
+live saved = storage.slot<Diary?>("walk", none)
+live endings = storage.slot("endings", List<Ending>())
 
-pub var guess = Guess {}
+var first_diary = opening_diary(@saved.value)
+pub var walk = @first_diary.replay()
+pub var guess = @first_diary.guess
 
+// Why the last step that you tried couldn't be taken.
+pub var refusal: Reach? = none
 pub var is_choosing = false
 
 // Whether you're looking at the history under the bog.
 pub var is_under = false
-
-pub live is_over = @walk.parting is not none
-pub live confided = reckoning.confided(@walk)
-pub live leads = reckoning.leads(@walk)
-pub live denied = reckoning.denied(@walk)
-
 var pointed_at: Subject? = none
 
-// The subject whose ties are drawn, and the subjects at their other ends.
+pub live is_over = @walk.parting is not none
+pub live endings_found = @endings.value.size
+pub live leads = reckoning.leads(@walk)
+pub live confided = reckoning.confided(@walk)
+pub live denied = reckoning.denied(@walk)
+
+// The subject whose ties are drawn, and the subjects that they lead to.
 pub live in_view = if @pointed_at is none and not @is_over {
   @walk.exchanges.last()?.subject
 } else {
@@ -33,30 +40,48 @@ pub live in_view = if @pointed_at is none and not @is_over {
 pub live tied_to_view = @in_view.map(subject => ties_shown(@walk, subject, @is_under)) else []
 
 fn ties_shown(walk: Walk, subject: Subject, is_under: Bool) -> List<Subject> {
-  if is_under {
-    shortest_chain(walk.bog.history, subject)
-  } else {
-    reckoning.heard_with(walk, subject)
-  }
+  if is_under { return shortest_chain(walk.bog.history, subject) }
+  reckoning.heard_with(walk, subject)
 }
 
-// Why the last step that you tried couldn't be taken.
-pub var refusal: Reach? = none
+// The saved walk goes on, unless the address asks for a different bog.
+fn opening_diary(saved: Diary?) -> Diary {
+  asked = bog_in_address()
+  if saved is some(diary) and (asked is none or asked == diary.bog) { return diary }
+  Diary { bog: asked else (1 + Random.below(bog_count)) }
+}
 
 fn bog_in_address() -> BogNumber? { BogNumber.of(try (try router.query("bog")).to_int()) }
 
-fn random_bog() -> BogNumber { 1 + Random.below(bog_count) }
+// The address always names the bog, so that it can be sent to a friend.
+task show_bog_in_address {
+  restart on @walk.bog.number
+
+  router.replace("?bog={@walk.bog.number}")
+}
+
+fn save() { @saved.set(Diary.about(@walk, @guess)) }
 
 pub fn step(to: Spot) {
-  @refusal = if @walk.step(to) { none } else { @walk.reach(to) }
+  if not @walk.step(to) {
+    @refusal = @walk.reach(to)
+    return
+  }
+
+  @refusal = none
+  save()
 }
 
 pub fn point_at(subject: Subject?) { @pointed_at = subject }
 
-pub fn suspect(subject: Subject) { @guess.toggle(subject) }
+pub fn suspect(subject: Subject) {
+  @guess.toggle(subject)
+  save()
+}
 
 pub fn suspect_trouble(trouble: Trouble) {
   @guess.trouble = if @guess.trouble == trouble { none } else { trouble }
+  save()
 }
 
 pub fn go_to_gate() {
@@ -71,8 +96,11 @@ pub fn name_it() { finish(:name_it(@guess.whole() else return)) }
 pub fn walk_around() { finish(:walk_around(@guess)) }
 
 fn finish(choice: Choice) {
-  _ = @walk.finish(choice)
   @is_choosing = false
+  if not @walk.finish(choice) { return }
+  save()
+  ending = @walk.parting?.ending else return
+  @endings.change(found => if not found.has(ending) { found.push(ending) })
 }
 
 pub fn look_under(is_under: Bool) {
@@ -85,7 +113,8 @@ pub fn begin(number: BogNumber) {
   @guess = Guess {}
   @refusal = none
   @is_under = false
-  router.replace("?bog={number}")
+  @pointed_at = none
+  save()
 }
 
 // Counts on by less than a full turn of the bogs, so that it's never the same one.

@@ -1,4 +1,5 @@
 // The choice at the far gate, and how the evening ends.
+import json { Json }
 import ./history { Event, History }
 import ./subjects { Subject, Trouble }
 import ./talk { Statement, Trust, is_true, price }
@@ -13,6 +14,8 @@ pub data Guess {
   time: Subject? = none,
   trouble: Trouble? = none,
 }
+
+Guess is Json
 
 pub fn Guess.whole(self) -> Event? {
   Event { person: try @person, place: try @place, time: try @time, trouble: try @trouble }
@@ -41,6 +44,8 @@ fn Guess.has_the_shape_of(self, event: Event) -> Bool {
 pub type Choice = name_it(Event) | walk_around(Guess)
 
 pub type Ending = told | too_soon | mistaken | understood | good_company | only_a_walk
+
+Ending is Json
 
 // `reply` is none if you kept silent, since then so does he.
 pub data Parting { choice: Choice, ending: Ending, reply: Statement? }

@@ -1,4 +1,5 @@
 // The things that can be talked about, and the troubles that a family might bury.
+import json { Json }
 
 pub type Kind = person | place | time | pastime
 
@@ -32,6 +33,8 @@ pub table Subject | kind: Kind | label: Str {
   turf            | :pastime   | "cutting turf"
 }
 
+Subject is Json
+
 pub const subject_count = 27
 
 expect Subject.all.size == subject_count
@@ -44,5 +47,7 @@ pub table Trouble | label: Str {
   fall            | "a bad fall"
   secret          | "a secret told"
 }
+
+Trouble is Json
 
 pub fn of_kind(kind: Kind) -> List<Subject> { Subject.all.filter(subject => subject.kind == kind) }

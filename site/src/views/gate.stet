@@ -1,7 +1,7 @@
 // The choice at the far gate, and how it turned out.
 import widgets/dialog
 import ../game
-import ../rules/ending { Parting, warm_trust }
+import ../rules/ending { Ending, Parting, warm_trust }
 import ../rules/talk { trust_needed }
 import ../words/endings
 import ../words/speech
@@ -43,6 +43,9 @@ pub view Farewell(parting: Parting) {
     if parting.reply is some(reply) { <p class="him reply">"“{speech.words(reply)}”"</p> }
     <h2>{endings.title(parting.ending)}</h2>
     <p class="epilogue">{endings.epilogue(parting.ending)}</p>
+    <p class="hint found">
+      "Bog {game.walk.bog.number}. You've found {game.endings_found} of the {Ending.all.size} endings."
+    </p>
   </article>
 }
 

@@ -1,0 +1,56 @@
+import test_tabs { css }
+import ./playing { gauges, kind_way, open_bog, raise }
+
+with test_tabs
+
+test "a walk and its notebook survive a reload, and a visit with no bog in the address" {
+  tab = open_bog()
+  raise(tab, ["curlews", "the forge"])
+  said = tab.texts(css(".exchange"))
+  tab.click("Notebook")
+  playing.suspect(tab, ["Aunt Peg"])
+  tab.reload()
+  expect gauges(tab) == ["4", "13"] and tab.texts(css(".exchange")) == said
+  tab.visit("/")
+  expect tab.address() == "/?bog=7"
+  tab.click("Notebook")
+  expect tab.texts(css(".guess [aria-pressed=true]")) == ["Aunt Peg"]
+}
+
+test "looking at a friend's bog doesn't erase your own walk" {
+  tab = open_bog()
+  raise(tab, ["curlews"])
+  tab.visit("/?bog=8")
+  expect gauges(tab) == ["2", "15"]
+  tab.visit("/?bog=7")
+  expect gauges(tab) == ["4", "14"]
+}
+
+test "an ending can't be taken back by a reload, and is only counted once" {
+  set_time_limit(2m)
+  tab = open_bog()
+  for _ in 0..2 {
+    raise(tab, kind_way)
+    tab.click("Go to the gate")
+    tab.click("Walk him around it")
+    tab.reload()
+    expect tab.texts(css(".farewell h2")) == ["Good company"]
+    expect tab.texts(css(".found")) == ["Bog 7. You've found 1 of the 6 endings."]
+    tab.click("Walk it again")
+    tab.reload()
+  }
+}
+
+test "saved text that can't be read gives a fresh walk" {
+  tab = open_bog()
+  tab.store(:local, "walk", each("moss", `{"bog": 7, "steps": [99]}`))
+  tab.reload()
+  expect gauges(tab) == ["2", "15"]
+}
+
+test "the walk goes on when nothing can be saved" {
+  tab = open_bog()
+  tab.set_storage_full(true)
+  raise(tab, ["curlews", "the mill"])
+  expect gauges(tab) == ["5", "13"]
+}
