@@ -107,7 +107,8 @@ button.tussock.open, button.gate.open { z-index: 1; cursor: pointer; }
 .panel h1 { margin: 0 auto 0 0; font-size: 1.35rem; font-weight: 600; line-height: 1.15; }
 .panel h1 em { color: var(--lamp); font-weight: 400; white-space: nowrap; }
 
-.gauges { display: grid; grid-template-columns: 1fr 1fr; gap: 1.2rem; padding: 0.3rem 1.4rem 0.9rem; }
+.gauges { display: grid; grid-template-columns: 1fr 1fr; gap: 0.35rem 1.2rem; padding: 0.3rem 1.4rem; }
+.openness { grid-column: 1 / -1; font-style: italic; }
 .gauge { --lit: #a5dc8f; }
 .gauge + .gauge { --lit: var(--lamp); }
 .gauge p { display: flex; justify-content: space-between; color: var(--faded); font-size: 0.9rem; }
@@ -165,7 +166,8 @@ button.tussock.open, button.gate.open { z-index: 1; cursor: pointer; }
 .onward > * { flex: 1 1 auto; }
 .onward .look { flex-basis: 100%; }
 
-dialog.at-gate { width: min(46rem, 100vw - 1rem); max-width: none; background: var(--peat); color: var(--cream); }
+dialog { background: var(--peat); color: var(--cream); }
+dialog.at-gate { width: min(46rem, 100vw - 1rem); max-width: none; }
 dialog::backdrop { background: rgb(8 10 20 / 0.55); }
 dialog header { display: flex; margin: 0; align-items: center; justify-content: space-between; gap: 1rem; }
 dialog h2, dialog p { margin: 0; }
@@ -175,6 +177,14 @@ dialog h2, dialog p { margin: 0; }
 
 .farewell h2 { margin: 0.8rem 0 0; color: var(--lamp); font-size: 1.5rem; font-style: italic; font-weight: 400; }
 .epilogue { color: #d9cfb6; }
+
+/* The help. */
+dialog.help { width: min(38rem, 100vw - 1rem); max-width: none; }
+dialog.help > p { margin-top: 0.8rem; }
+.help strong { color: var(--lamp); font-weight: 400; }
+.grounds { display: grid; gap: 0.35rem; margin: 0.9rem 0; padding: 0; }
+.grounds li { display: grid; grid-template-columns: 4.2rem 1fr; align-items: baseline; gap: 0.7rem; margin: 0; }
+.grounds .mark { text-align: center; }
 
 @media (prefers-reduced-motion: no-preference) {
   button.tussock { transition: left 1.2s ease-in-out, top 1.2s ease-in-out; }

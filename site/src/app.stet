@@ -1,3 +1,5 @@
+import widgets/dialog
+import widgets/tooltips
 import ./game
 import ./views/gate { GateDialog }
 import ./views/panel { Panel }
@@ -8,5 +10,7 @@ view Page() {
     <Stage/>
     <Panel/>
     if game.is_choosing { <GateDialog/> }
+    <dialog.ConfirmDialog/>
+    <tooltips.Tooltips/>
   </main>
 }

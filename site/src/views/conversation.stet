@@ -23,6 +23,9 @@ pub view Conversation() {
       <p>
         "Every tussock is a subject. The nearer it lies to that one thing, the less he'll say, and the more the ground will shake."
       </p>
+      <p>
+        "Build his trust on firm ground. Work out who, where and when. Then, at the far gate, name it or walk him kindly around it."
+      </p>
       <p><strong>"Step onto a tussock with a pale label."</strong></p>
     </div>
     for i, exchange in game.walk.exchanges key i { <Said exchange={exchange}/> }
@@ -50,6 +53,7 @@ pub view Gauges() {
   <div class="gauges">
     <Gauge name="Trust" amount={game.walk.trust} most={most_trust}/>
     <Gauge name="Steps of light" amount={game.walk.light()} most={daylight}/>
+    <p class="hint openness">{narration.openness(game.walk.trust)}</p>
   </div>
 }
 

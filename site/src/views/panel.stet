@@ -4,6 +4,7 @@ import ../game
 import ./conversation { Conversation, Gauges }
 import ./gate { Onward }
 import ./notebook { Notebook }
+import ./toolbar { Toolbar }
 
 table Leaf | title: Str {
   talk     | "The talk"
@@ -21,7 +22,7 @@ pub view Panel() {
   }
 
   <aside class="panel">
-    <header><h1>"Soft Ground " <em>"with Uncle"</em></h1></header>
+    <Toolbar/>
     <Gauges/>
     <tabs.Tabs
       id="leaves"

@@ -1,5 +1,6 @@
 // The page's own words during the walk, as opposed to his.
 import ../rules/history { Ground }
+import ../rules/talk { Trust, trust_needed }
 import ../rules/walk { Exchange, Reach }
 
 pub fn distance(ground: Ground) -> Text {
@@ -54,6 +55,14 @@ pub fn trust_change(exchange: Exchange) -> Text {
   change = exchange.trust_after - exchange.trust_before
   if change == 0 { return "Trust holds" }
   if change > 0 { "Trust +{change}" } else { "Trust −{-change}" }
+}
+
+pub fn openness(trust: Trust) -> Text {
+  match [0, 1, 2, 3].first_where(links => trust >= trust_needed(links)) {
+    none => "He isn't ready to confide anything."
+    some(0) => "He'd tell you all of it, if you named it."
+    some(links) => "He'll confide as near as {links.with_noun("link", "links")}."
+  }
 }
 
 pub table refusal(reach: Reach) -> Str {

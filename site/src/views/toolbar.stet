@@ -1,0 +1,35 @@
+// The page's title, and the buttons beside it.
+import icons { Icon }
+import widgets/dialog
+import ../game
+import ./help { Help }
+
+pub view Toolbar() {
+  var shows_help = false
+
+  <header>
+    <h1>"Soft Ground " <em>"with Uncle"</em></h1>
+    <Tool label="How to cross" icon={icons.circle_question_mark} on.press={@shows_help = true}/>
+    <Tool label="New bog" icon={icons.rotate_ccw} on.press={leave_bog()}/>
+  </header>
+  if @shows_help { <Help on.close={@shows_help = false}/> }
+}
+
+view Tool(label: Str, icon: icons.Drawing, on.press) {
+  <button class="ghost icon" aria-label={label} data-tip={label} on.click={on.press()}>
+    <Icon name={icon}/>
+  </button>
+}
+
+action leave_bog() {
+  skip if running
+
+  if not game.walk.exchanges.is_empty() and not game.is_over {
+    detail = "You'll set out again with another family's history."
+    is_sure =
+      await dialog.confirm("Give up this walk?", detail, accept: "Give it up", decline: "Walk on")
+    if not is_sure { return }
+  }
+
+  game.begin_another()
+}

@@ -1,0 +1,31 @@
+import test_tabs { css }
+import ../playing { gauges, open_bog, raise }
+
+with test_tabs
+
+test "the help gives the figures that the walk goes by" {
+  tab = open_bog()
+  tab.click("How to cross")
+  expect tab.texts(css(".grounds .mark")) == ["firm", "4 links", "3 links", "2 links", "1 link"]
+  expect tab.texts(css(".grounds span")) == [
+    "Trust +2, once.",
+    "Trust +1, once.",
+    "Trust holds. With a trust of 3, he says what it wasn't.",
+    "Trust −1, every time. With a trust of 5, he shows the mark that it left.",
+    "Trust −3, every time. With a trust of 7, he admits to part of it.",
+  ]
+
+  tab.click("Close")
+  expect tab.count(css("dialog")) == 0
+}
+
+test "a walk that's under way is only given up when you say so" {
+  tab = open_bog()
+  raise(tab, ["curlews"])
+  tab.click("New bog")
+  tab.click("Walk on")
+  expect gauges(tab) == ["4", "14"] and tab.address() == "/?bog=7"
+  tab.click("New bog")
+  tab.click("Give it up")
+  expect gauges(tab) == ["2", "15"] and tab.address() != "/?bog=7"
+}
