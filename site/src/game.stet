@@ -8,6 +8,7 @@ import ./rules/ending { Choice, Ending, Guess }
 import ./rules/reckoning
 import ./rules/subjects { Subject, Trouble }
 import ./rules/walk { Reach, Walk }
+import ./sound
 
 live saved = storage.slot<Diary?>("walk", none)
 live endings = storage.slot("endings", List<Ending>())
@@ -70,6 +71,7 @@ pub fn step(to: Spot) {
 
   @refusal = none
   save()
+  if @walk.exchanges.last() is some(last) { sound.step(last.ground, to) }
 }
 
 pub fn point_at(subject: Subject?) { @pointed_at = subject }

@@ -2,6 +2,7 @@
 import icons { Icon }
 import widgets/dialog
 import ../game
+import ../sound
 import ./help { Help }
 
 pub view Toolbar() {
@@ -10,6 +11,11 @@ pub view Toolbar() {
   <header>
     <h1>"Soft Ground " <em>"with Uncle"</em></h1>
     <Tool label="How to cross" icon={icons.circle_question_mark} on.press={@shows_help = true}/>
+    <Tool
+      label={if sound.is_on { "Turn the sound off" } else { "Turn the sound on" }}
+      icon={if sound.is_on { icons.volume_2 } else { icons.volume_x }}
+      on.press={sound.toggle()}
+    />
     <Tool label="New bog" icon={icons.rotate_ccw} on.press={leave_bog()}/>
   </header>
   if @shows_help { <Help on.close={@shows_help = false}/> }

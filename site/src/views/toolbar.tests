@@ -29,3 +29,12 @@ test "a walk that's under way is only given up when you say so" {
   tab.click("Give it up")
   expect gauges(tab) == ["2", "15"] and tab.address() != "/?bog=7"
 }
+
+test "the sound begins off, and the walk goes on with it on" {
+  tab = open_bog()
+  tab.click("Turn the sound on")
+  raise(tab, ["curlews", "the comet"])
+  expect gauges(tab) == ["1", "13"]
+  tab.click("Turn the sound off")
+  expect tab.is_visible("Turn the sound on")
+}
