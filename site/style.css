@@ -40,7 +40,14 @@ body { margin: 0; background: var(--peat); }
 }
 
 .mark { background: var(--ground); color: var(--peat); }
-.pencil { border: 1px dashed; background: var(--peat); color: var(--ground); font-weight: 400; line-height: 1.3; }
+
+.pencil {
+  border: 1px dashed;
+  background: var(--peat);
+  color: var(--ground);
+  font-weight: 400;
+  line-height: 1.3;
+}
 
 /* The stage. A tussock's button covers its mound, and its tag hangs in front. */
 button.tussock, button.gate {
@@ -82,7 +89,13 @@ button.tussock, button.gate {
 button.gate { width: 10cqw; translate: -50% -100%; }
 .gate .tag { top: 0; }
 button.tussock.open, button.gate.open { z-index: 1; cursor: pointer; }
-.open .tag { background: var(--cream); color: var(--peat); box-shadow: 0 2px 10px rgb(0 0 0 / 0.45); }
+
+.open .tag {
+  background: var(--cream);
+  color: var(--peat);
+  box-shadow: 0 2px 10px rgb(0 0 0 / 0.45);
+}
+
 .open:hover .tag { scale: 1.08; background: #fffaf0; }
 .underfoot .tag { background: var(--peat); box-shadow: 0 0 0 1px var(--lamp); }
 .tied .tag { box-shadow: 0 0 0 1.5px #fff3d0, 0 0 14px 2px rgb(255 230 170 / 0.6); }
@@ -94,43 +107,118 @@ button.tussock.open, button.gate.open { z-index: 1; cursor: pointer; }
 
 .under button.tussock { translate: -50% -35%; }
 .under .tag { top: 48%; background: #140f0b; }
-.legend { position: absolute; inset: 1.5cqh 3rem auto; margin: 0; color: var(--faded); font-size: clamp(12px, 1.7cqw, 17px); line-height: 1.2; text-align: center; }
-.truth { position: absolute; inset: 92% 0.5rem auto; margin: 0; color: #ffe3c2; font-size: clamp(13px, 2.3cqw, 22px); font-style: italic; line-height: 1.2; text-align: center; }
 
-.refusal { position: absolute; inset: 0.8rem 1rem auto; margin: 0; text-align: center; pointer-events: none; }
-.refusal span { display: inline-block; padding: 0.35em 1em; border-radius: 1em; background: var(--peat); }
+.legend {
+  position: absolute;
+  inset: 1.5cqh 3rem auto;
+  margin: 0;
+  color: var(--faded);
+  font-size: clamp(12px, 1.7cqw, 17px);
+  line-height: 1.2;
+  text-align: center;
+}
+
+.truth {
+  position: absolute;
+  inset: 92% 0.5rem auto;
+  margin: 0;
+  color: #ffe3c2;
+  font-size: clamp(13px, 2.3cqw, 22px);
+  font-style: italic;
+  line-height: 1.2;
+  text-align: center;
+}
+
+.refusal {
+  position: absolute;
+  inset: 0.8rem 1rem auto;
+  margin: 0;
+  text-align: center;
+  pointer-events: none;
+}
+
+.refusal span {
+  display: inline-block;
+  padding: 0.35em 1em;
+  border-radius: 1em;
+  background: var(--peat);
+}
 
 /* The panel beside the stage. */
-.panel { display: flex; flex-direction: column; min-height: 0; border-left: 1px solid #000; background: var(--peat); }
+.panel {
+  display: flex;
+  flex-direction: column;
+  min-height: 0;
+  border-left: 1px solid #000;
+  background: var(--peat);
+}
+
 .panel p { margin: 0; }
 .panel > header { display: flex; align-items: center; padding: 1rem 0.8rem 0.4rem 1.4rem; }
 .panel h1 { margin: 0 auto 0 0; font-size: 1.35rem; font-weight: 600; line-height: 1.15; }
 .panel h1 em { color: var(--lamp); font-weight: 400; white-space: nowrap; }
 
-.gauges { display: grid; grid-template-columns: 1fr 1fr; gap: 0.35rem 1.2rem; padding: 0.3rem 1.4rem; }
+.gauges {
+  display: grid;
+  grid-template-columns: 1fr 1fr;
+  gap: 0.35rem 1.2rem;
+  padding: 0.3rem 1.4rem;
+}
+
 .openness { grid-column: 1 / -1; font-style: italic; }
 .gauge { --lit: #a5dc8f; }
 .gauge + .gauge { --lit: var(--lamp); }
 .gauge p { display: flex; justify-content: space-between; color: var(--faded); font-size: 0.9rem; }
 .gauge b { color: var(--cream); }
 .pips { display: flex; gap: 2px; margin-top: 0.2rem; }
-.pips i { flex: 1; height: 7px; border-radius: 2px; background: #393327; transition: background-color 0.8s; }
+
+.pips i {
+  flex: 1;
+  height: 7px;
+  border-radius: 2px;
+  background: #393327;
+  transition: background-color 0.8s;
+}
+
 .pips .lit { background: var(--lit); }
 
 .panel [role=tablist] { flex: none; padding-inline: 1.4rem; }
-.panel [role=tabpanel] { display: grid; flex: 1; grid-template: minmax(0, 1fr) / minmax(0, 1fr); min-height: 0; margin: 0; padding: 0; }
+
+.panel [role=tabpanel] {
+  display: grid;
+  flex: 1;
+  grid-template: minmax(0, 1fr) / minmax(0, 1fr);
+  min-height: 0;
+  margin: 0;
+  padding: 0;
+}
 
 .conversation, .notebook { padding: 1rem 1.4rem; overflow-y: auto; line-height: 1.45; }
 .opening { display: grid; gap: 0.7rem; color: var(--faded); }
 .opening p:first-child { color: var(--cream); font-size: 1.15rem; }
 .opening strong { color: var(--lamp); font-weight: 400; }
 
-.exchange { display: grid; gap: 0.35rem; margin-top: 1.1rem; padding-top: 1.1rem; border-top: 1px solid #332e23; }
+.exchange {
+  display: grid;
+  gap: 0.35rem;
+  margin-top: 1.1rem;
+  padding-top: 1.1rem;
+  border-top: 1px solid #332e23;
+}
+
 .exchange:not(:last-child) { opacity: 0.72; }
 .you { color: var(--lamp); }
 .gesture { color: var(--faded); font-size: 0.9rem; font-style: italic; }
 .him { font-size: 1.08rem; }
-.confidence { padding: 0.45rem 0.8rem; border-radius: 0.4rem; background: #33241f; color: #ffd9c7; font-style: italic; }
+
+.confidence {
+  padding: 0.45rem 0.8rem;
+  border-radius: 0.4rem;
+  background: #33241f;
+  color: #ffd9c7;
+  font-style: italic;
+}
+
 .confidence small { display: block; color: #d0a592; font-style: normal; }
 .tally { display: flex; align-items: center; gap: 0.7rem; color: var(--faded); font-size: 0.9rem; }
 
@@ -138,8 +226,23 @@ button.tussock.open, button.gate.open { z-index: 1; cursor: pointer; }
 
 /* The notebook. */
 .guess { display: grid; gap: 0.7rem; margin-block: 0.7rem; }
-.guess fieldset { display: grid; grid-template-columns: repeat(auto-fill, minmax(9.6rem, 1fr)); gap: 4px; margin: 0; padding: 0; border: 0; }
-.guess legend, .evidence h3 { margin: 0 0 0.2rem; padding: 0; color: var(--lamp); font-size: 1rem; font-weight: 400; }
+
+.guess fieldset {
+  display: grid;
+  grid-template-columns: repeat(auto-fill, minmax(9.6rem, 1fr));
+  gap: 4px;
+  margin: 0;
+  padding: 0;
+  border: 0;
+}
+
+.guess legend, .evidence h3 {
+  margin: 0 0 0.2rem;
+  padding: 0;
+  color: var(--lamp);
+  font-size: 1rem;
+  font-weight: 400;
+}
 
 .guess button {
   justify-content: space-between;
@@ -162,20 +265,58 @@ button.tussock.open, button.gate.open { z-index: 1; cursor: pointer; }
 .confided q { color: #ffd9c7; font-style: italic; }
 
 /* The gate, and the ending. */
-.onward { display: flex; flex-wrap: wrap; align-items: center; gap: 0.5rem; padding: 0.7rem 1.4rem; border-top: 1px solid #332e23; }
+.onward {
+  display: flex;
+  flex-wrap: wrap;
+  align-items: center;
+  gap: 0.5rem;
+  padding: 0.7rem 1.4rem;
+  border-top: 1px solid #332e23;
+}
+
 .onward > * { flex: 1 1 auto; }
 .onward .look { flex-basis: 100%; }
 
 dialog { background: var(--peat); color: var(--cream); }
 dialog.at-gate { width: min(46rem, 100vw - 1rem); max-width: none; }
 dialog::backdrop { background: rgb(8 10 20 / 0.55); }
-dialog header { display: flex; margin: 0; align-items: center; justify-content: space-between; gap: 1rem; }
+
+dialog header {
+  display: flex;
+  flex-wrap: nowrap;
+  margin: 0;
+  align-items: center;
+  justify-content: space-between;
+  gap: 1rem;
+}
+
 dialog h2, dialog p { margin: 0; }
-.at-gate .guess, .at-gate .evidence { grid-template-columns: repeat(auto-fit, minmax(min(19.6rem, 100%), 1fr)); gap: 0.7rem 1.4rem; margin-block: 0.9rem; }
-.choices { display: grid; grid-template-columns: 1fr 1fr; gap: 1.4rem; padding-top: 1rem; border-top: 1px solid #332e23; }
+
+.at-gate .guess, .at-gate .evidence {
+  grid-template-columns: repeat(auto-fit, minmax(min(19.6rem, 100%), 1fr));
+  gap: 0.7rem 1.4rem;
+  margin-block: 0.9rem;
+}
+
+.choices {
+  display: grid;
+  grid-template-columns: 1fr 1fr;
+  gap: 1.4rem;
+  padding-top: 1rem;
+  border-top: 1px solid #332e23;
+}
+
 .choices button { width: 100%; margin-bottom: 0.4rem; white-space: normal; }
 
-.farewell h2 { margin: 0.8rem 0 0; color: var(--lamp); font-size: 1.5rem; font-style: italic; font-weight: 400; }
+.farewell h2 {
+  margin: 0.8rem 0 0;
+  color: var(--lamp);
+  font-size: 1.5rem;
+  font-style: italic;
+  font-weight: 400;
+}
+
+.farewell { outline: none; }
 .epilogue { color: #d9cfb6; }
 
 /* The help. */
@@ -183,9 +324,58 @@ dialog.help { width: min(38rem, 100vw - 1rem); max-width: none; }
 dialog.help > p { margin-top: 0.8rem; }
 .help strong { color: var(--lamp); font-weight: 400; }
 .grounds { display: grid; gap: 0.35rem; margin: 0.9rem 0; padding: 0; }
-.grounds li { display: grid; grid-template-columns: 4.2rem 1fr; align-items: baseline; gap: 0.7rem; margin: 0; }
+
+.grounds li {
+  display: grid;
+  grid-template-columns: 4.2rem 1fr;
+  align-items: baseline;
+  gap: 0.7rem;
+  margin: 0;
+}
+
 .grounds .mark { text-align: center; }
 
+/* On a phone or an upright tablet, the panel goes under the bog. */
+@media (max-width: 640px), (orientation: portrait) {
+  :root { --font-size: 15px; }
+  .game { grid-template: minmax(24rem, 60fr) minmax(0, 40fr) / minmax(0, 1fr); min-height: 41rem; }
+  .game:has(.over:not(.under)) { grid-template-rows: minmax(0, 40fr) minmax(0, 60fr); }
+  .over:not(.under) .tussock { display: none; }
+  .panel { border-left: 0; }
+
+  /* The title and its buttons move up into the sky. */
+  .panel > header {
+    position: absolute;
+    inset: 0 0 auto;
+    padding: 0.3rem 0.4rem 1rem 0.9rem;
+    background: linear-gradient(rgb(10 14 26 / 0.75), transparent);
+  }
+
+  .panel h1 { font-size: 1.15rem; }
+  .panel > header button { color: var(--cream); }
+  dialog.at-gate, dialog.help { padding: 1rem; }
+  .at-gate .choices { gap: 0.8rem; }
+  .refusal { top: 2.8rem; }
+  .legend { display: none; }
+
+  .gauges { padding: 0.5rem 0.9rem 0; }
+  .openness { display: none; }
+  .panel [role=tablist] { padding-inline: 0.9rem; }
+  .conversation, .notebook, .onward { padding: 0.5rem 0.9rem; }
+  .exchange { gap: 0.15rem; margin-top: 0.7rem; padding-top: 0.7rem; }
+  .him { font-size: 1rem; }
+  .onward .look { flex-basis: auto; }
+  .onward button { padding-inline: 0.5rem; }
+}
+
+/* On a narrow stage a mark sits on its tag's shoulder, so that neighbors don't collide. */
+@container (max-width: 760px) {
+  .tag { padding-inline: 0.35em; line-height: 1.05; }
+  .tag > b { position: absolute; right: -0.4em; bottom: calc(100% - 0.15em); line-height: 1.25; }
+  .underfoot .tag > b { top: calc(100% - 0.15em); bottom: auto; }
+}
+
+/* Things fade in and move only for those who haven't asked for less motion. */
 @media (prefers-reduced-motion: no-preference) {
   button.tussock { transition: left 1.2s ease-in-out, top 1.2s ease-in-out; }
   .legend, .truth { animation: appear 0.8s 1.1s backwards; }

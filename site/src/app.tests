@@ -1,5 +1,5 @@
-import test_tabs { css, open_tab }
-import ./playing { gauges, open_bog, raise }
+import test_tabs { css, open_tab, wait }
+import ./playing { gauges, kind_way, open_bog, raise, suspect, the_truth }
 
 with test_tabs
 
@@ -75,4 +75,31 @@ test "the gauge says how near he's ready to confide" {
     "He'll confide as near as 1 link.",
     "He'd tell you all of it, if you named it.",
   ]
+}
+
+test "on a phone, a whole walk fits, and the story is shown from its beginning" {
+  set_time_limit(2m)
+  tab = open_bog()
+  tab.resize(375, 667)
+  raise(tab, kind_way)
+  expect not tab.overflows_horizontally(css("html"))
+  tab.click("Go to the gate")
+  expect not tab.overflows_horizontally(css("dialog"))
+  suspect(tab, the_truth)
+  tab.click("Name it")
+  wait(1s)
+  expect tab.bounding_box(css(".farewell .you")).y >= tab.bounding_box(css(".conversation")).y
+  expect tab.is_focused(css(".farewell"))
+}
+
+test "the keyboard reaches only the tussocks that can be stepped on" {
+  tab = open_bog()
+  for key in ["tab", "tab", "enter", "tab", "tab", "enter"] { tab.press(key) }
+
+  expect tab.texts(css(".underfoot .name")) == ["cutting turf"]
+}
+
+test "clicking about at random never breaks the page" {
+  set_time_limit(2m)
+  open_bog().run_random_steps(60)
 }

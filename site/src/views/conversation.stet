@@ -14,7 +14,7 @@ pub view Conversation() {
     role="log"
     aria-label="The talk"
     tabindex="0"
-    follow={game.walk.exchanges.size + (if game.is_over { 1 } else { 0 })}
+    follow={if game.is_over { none } else { some(game.walk.exchanges.size) }}
   >
     <div class="opening">
       <p>

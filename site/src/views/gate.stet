@@ -38,7 +38,13 @@ pub view GateDialog() {
 }
 
 pub view Farewell(parting: Parting) {
-  <article class="exchange farewell">
+  // The ending is read from its first line, though the talk has been following its last.
+  task come_into_view {
+    await next_draw()
+    Window.scroll_to("farewell")
+  }
+
+  <article id="farewell" class="exchange farewell" tabindex="-1">
     <p class="you">"“{endings.last_words(parting.choice)}”"</p>
     if parting.reply is some(reply) { <p class="him reply">"“{speech.words(reply)}”"</p> }
     <h2>{endings.title(parting.ending)}</h2>

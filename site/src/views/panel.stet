@@ -19,6 +19,7 @@ pub view Panel() {
     restart on game.walk
 
     @leaf = :talk
+    if game.is_over { Window.focus("farewell") }
   }
 
   <aside class="panel">

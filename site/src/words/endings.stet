@@ -29,6 +29,6 @@ pub table epilogue(ending: Ending) -> Str {
   :too_soon     => "You have it right, and it does neither of you any good. He goes in ahead of you. He might have told you the rest, if you had walked more firm ground together first."
   :mistaken     => "He looks at you with something like relief, and something like disappointment. Whatever is down there will keep. Things do, in a bog."
   :understood   => "You know where it lies, and he knows that you know. All evening you steer the talk around three things, and never once look at them. Going up to bed, he rests his hand on your head."
-  :good_company => "You never did find out where it lies. But he takes down the good cups, and cuts the bread thick, and asks if you'd be free to walk it again on Sunday."
+  :good_company => "You couldn't say just where it lies. But he takes down the good cups, and cuts the bread thick, and asks if you'd be free to walk it again on Sunday."
   :only_a_walk  => "He holds the gate for you, as he would for anyone. You drink your tea at two ends of the table, and the clock does the talking."
 }
