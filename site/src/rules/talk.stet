@@ -53,7 +53,7 @@ pub fn answer(history: History, subject: Subject, heard: [Tie]) -> List<Statemen
   claim result.size == (history.ground(subject).links else 5)
   claim every statement in result { is_true(history, statement) and price(statement) is none }
 
-  // Between one link and firm ground, an answer always holds a clue that leads inward.
+  // From two to four links, an answer always holds a tie that leads inward.
   claim history.ground(subject) is :raw | :firm or result.any(it => is_clue(history, subject, it))
 
   ground = history.ground(subject)

@@ -30,11 +30,19 @@ spec fn may_say(history: History, statement: Statement, trust: Trust) -> Bool {
   is_true(history, statement) and (price(statement) else 0) <= trust
 }
 
+// This goes by the subject that you raised, whatever kind of fact he came out with.
+spec fn is_trusted_at(ground: Ground, trust: Trust) -> Bool {
+  (ground == :tender and trust >= 3)
+    or (ground == :sore and trust >= 5)
+    or (ground == :raw and trust >= 7)
+}
+
 spec fn is_faithful(history: History, exchange: Exchange) -> Bool {
   exchange.ground == history.ground(exchange.subject)
     and exchange.answer.size == (exchange.ground.links else 5)
     and (every statement in exchange.answer { may_say(history, statement, 0) })
     and (if exchange.confidence is some(fact) { may_say(history, fact, exchange.trust_before) })
+    and (exchange.confidence is none or is_trusted_at(exchange.ground, exchange.trust_before))
 }
 
 pub type Walk {
@@ -116,8 +124,11 @@ pub fn Walk.step(edit self, to: Spot) -> Bool {
   claim if result {
     @exchanges.last() is some(last)
       and @exchanges == old @exchanges + [last]
+      and last.spot == to
       and last.subject == @bog.layout[to]
       and last.trust_before == old @trust
+      and last.trust_after == @trust
+      and (last.confidence is not none) == is_trusted_at(last.ground, old @trust)
   }
 
   // Only a subject within two links of the event can cost you any trust.
