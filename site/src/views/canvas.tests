@@ -1,5 +1,5 @@
 import test_tabs { BrowserTab, css, wait }
-import ../playing { open_bog, raise, suspect, the_truth }
+import ../playing { kind_way, open_bog, raise, suspect, the_truth }
 
 with test_tabs
 
@@ -67,4 +67,57 @@ test "the bog is still once he has told the story, and not after any other endin
   tab.click(choice)
   wait(2s)
   expect rings(tab, "the mill") == rings_left
+}
+
+// How many pixels a tussock's left edge moves over three seconds. Only its peat is dark and brown.
+fn travel(tab: BrowserTab, subject: Str) -> Int {
+  (x, y) = center(tab, subject)
+  var edges = List<Int>()
+  for _ in 0..12 {
+    wait(250ms)
+    strip = List.filled_by(16, at => tab.color_at(css("canvas"), x - 58.0 + F64(at), y + 9.0))
+    edges.push(strip.find_where(color => color.b < color.r < 55) else panic("there's no peat"))
+  }
+
+  (edges.max() else 0) - (edges.min() else 0)
+}
+
+test "a soft tussock goes on quivering, and a firm one stands still" {
+  set_time_limit(2m)
+  tab = open_bog()
+  raise(tab, ["curlews", "the comet", "your mother"])
+  wait(4s)
+  expect travel(tab, "curlews") == 0 and travel(tab, "the comet") >= 2
+}
+
+fn has_thread(tab: BrowserTab, subject: Str) -> Bool {
+  (x, y) = center(tab, subject)
+  color = tab.color_at(css("canvas"), x, y)
+  (color.r, color.g, color.b) == (255, 243, 208)
+}
+
+test "threads run to the two subjects that he mentioned, and not to a tie that he hasn't" {
+  tab = open_bog()
+  raise(tab, ["Big Col"])
+  wait(1s)
+  expect ["dogs", "potatoes", "curlews"].map(subject => has_thread(tab, subject))
+    == [true, true, false]
+}
+
+// The color in the middle of a subject's knot, under the bog. There its button is hung 35% above.
+fn knot(tab: BrowserTab, subject: Str) -> (Int, Int, Int) {
+  box = tab.bounding_box(subject)
+  color = tab.color_at(css("canvas"), box.x + box.width / 2.0, box.y + box.height * 0.35)
+  (color.r, color.g, color.b)
+}
+
+test "under the bog, a knot is filled with its ground's color if you raised it" {
+  set_time_limit(2m)
+  tab = open_bog()
+  raise(tab, kind_way)
+  for button in ["Go to the gate", "Walk him around it", "Look under the bog"] { tab.click(button) }
+
+  wait(3s)
+  expect knot(tab, "bees") == (0xa5, 0xdc, 0x8f) and knot(tab, "the big wind") == (0xf3, 0xdc, 0x72)
+  expect knot(tab, "Nan Tully") == (0x1a, 0x17, 0x12)
 }
