@@ -15,6 +15,10 @@ test "a walk and its notebook survive a reload, and a visit with no bog in the a
   expect tab.address() == "/?bog=7"
   tab.click("Notebook")
   expect tab.texts(css(".guess [aria-pressed=true]")) == ["Aunt Peg"]
+  playing.suspect(tab, ["a bad fall"])
+  tab.reload()
+  tab.click("Notebook")
+  expect tab.texts(css(".guess [aria-pressed=true]")) == ["Aunt Peg", "a bad fall"]
 }
 
 test "looking at a friend's bog doesn't erase your own walk" {

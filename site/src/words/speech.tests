@@ -51,6 +51,33 @@ test "a painful fact names only the subjects that it's about" {
   expect mentioned(words(:story(event))) == [:peg, :forge, :comet]
 }
 
+// Words by which a listener would know which trouble he meant.
+fn telltales(trouble: Trouble) -> List<Str> {
+  match trouble {
+    :fire => ["fire", "burned", "lamp", "paraffin"]
+    :money => ["stole", "money", "thief", "tea tin"]
+    :letter => ["letter", "postman"]
+    :promise => ["promise", "swore", "my word", "Canada"]
+    :fall => ["fell", "fall", "ladder"]
+    :secret => ["secret", "laugh"]
+  }
+}
+
+fn troubles_in(text: Str) -> List<Trouble> {
+  Trouble.all.filter(trouble => telltales(trouble).any(word => text.contains(word)))
+}
+
+test "a painful fact's words are about its own trouble, and no other" {
+  trouble = each(Trouble.all)
+  event = Event { person: :peg, place: :forge, time: :comet, trouble }
+  expect troubles_in(words(:denial(trouble))) == [trouble]
+  expect troubles_in(words(:story(event))) == [trouble]
+  expect troubles_in(List.filled_by(5, it => words(:scar(trouble, it))).join(" ")) == [trouble]
+  for subject in [event.person, event.place, event.time] {
+    expect troubles_in(words(:confession(trouble, subject))) == [trouble]
+  }
+}
+
 test "an answer, once in words, has a sentence for each link" (number: BogNumber) {
   history = Bog.numbered(number).history
   for subject in Subject.all {
