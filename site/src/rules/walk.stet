@@ -98,13 +98,10 @@ pub fn Walk.reach(self, to: Spot) -> Reach {
   if last_row - row(to) < @light() { :open } else { :too_late }
 }
 
-// Until you're at the gate, some tussock in the next row is open to you.
+// Until you're at the gate, some tussock is open to you.
 pub proof fn is_never_stranded(walk: Walk) {
   require walk.parting is none and not walk.is_at_gate()
   claim any to: Spot { walk.reach(to) == :open }
-
-  from = walk.spot() else -4
-  prove walk.reach(if from % 9 == 0 { from + 5 } else { from + 4 }) == :open
 }
 
 // Going over old ground earns nothing, but a sore subject hurts every time.
