@@ -52,9 +52,7 @@ pub fn trust_needed(links: Int) -> Int { 9 - 2 * links }
 pub fn answer(history: History, subject: Subject, heard: [Tie]) -> List<Statement> {
   claim result.size == (history.ground(subject).links else 5)
   claim every statement in result { is_true(history, statement) and price(statement) is none }
-
-  // From two to four links, an answer always holds a tie that leads inward.
-  claim history.ground(subject) is :raw | :firm or result.any(it => is_clue(history, subject, it))
+  claim has_clue(history, subject, result)
 
   ground = history.ground(subject)
   if ground == :raw { return [:brush_off(subject)] }
@@ -64,6 +62,11 @@ pub fn answer(history: History, subject: Subject, heard: [Tie]) -> List<Statemen
   said.push(:tie(first))
   said.push(:tie(second))
   said
+}
+
+// From two to four links, an answer holds a tie that leads inward.
+pub spec fn has_clue(history: History, subject: Subject, said: [Statement]) -> Bool {
+  history.ground(subject) is :raw | :firm or said.any(it => is_clue(history, subject, it))
 }
 
 spec fn is_clue(history: History, subject: Subject, statement: Statement) -> Bool {

@@ -3,7 +3,7 @@ import ./bog { Bog, Spot, are_neighbors, last_row, row }
 import ./ending { Choice, Parting }
 import ./history { Ground, History, Tie }
 import ./subjects { Subject }
-import ./talk { Statement, Trust, is_true, most_trust, price }
+import ./talk { Statement, Trust, has_clue, is_true, most_trust, price }
 
 // The light lasts for this many steps.
 pub const daylight = 15
@@ -42,6 +42,7 @@ spec fn is_faithful(history: History, exchange: Exchange) -> Bool {
     and exchange.answer.size == (exchange.ground.links else 5)
     and (every statement in exchange.answer { may_say(history, statement, 0) })
     and (if exchange.confidence is some(fact) { may_say(history, fact, exchange.trust_before) })
+    and has_clue(history, exchange.subject, exchange.answer)
     and (exchange.confidence is none or is_trusted_at(exchange.ground, exchange.trust_before))
 }
 
@@ -155,6 +156,9 @@ pub fn Walk.finish(edit self, choice: Choice) -> Bool {
   claim result == ((old self).is_at_gate() and old @parting is none)
   claim identical(self, Walk { ..old self, parting: @parting })
   claim result or identical(self, old self)
+  claim if result {
+    (@parting?.reply is some(:story(_))) == (choice == :name_it(@bog.history.event) and @trust >= 9)
+  }
 
   if not @is_at_gate() or @parting is not none { return false }
   @parting = ending.part(@bog.history, choice, @trust)
