@@ -53,7 +53,9 @@ pub view Gauges() {
   <div class="gauges">
     <Gauge name="Trust" amount={game.walk.trust} most={most_trust}/>
     <Gauge name="Steps of light" amount={game.walk.light()} most={daylight}/>
-    <p class="hint openness">{narration.openness(game.walk.trust)}</p>
+    if not game.is_over {
+      <p class="hint openness">{narration.openness(game.walk.trust)}</p>
+    }
   </div>
 }
 

@@ -21,7 +21,7 @@ fn ending(tab: BrowserTab) -> List<Text> { tab.texts(css(".farewell h2")) }
 test "naming it rightly, with his trust, brings out the story" {
   tab = at_gate(kind_way, the_truth)
   tab.click("Name it")
-  expect ending(tab) == ["Out of the ground"]
+  expect ending(tab) == ["Out of the ground"] and tab.count(css(".openness")) == 0
   expect tab.texts(css(".farewell .you"))
     == ["“Nan Tully, the chapel and the comet. It was a secret told. Wasn't it?”"]
   expect tab.has_text(
