@@ -1,5 +1,6 @@
 import test_tabs { css }
 import ./playing { gauges, kind_way, open_bog, raise }
+import ./rules/bog { Bog }
 
 with test_tabs
 
@@ -57,4 +58,31 @@ test "the walk goes on when nothing can be saved" {
   tab.set_storage_full(true)
   raise(tab, ["curlews", "the mill"])
   expect gauges(tab) == ["5", "13"]
+}
+
+// This text is as the first release saved it. In bog 4321 he hid Big Col's letter at the forge, in
+// the flood.
+test "a walk that an earlier release saved comes back as it was" {
+  tab = open_bog()
+  tab.store(
+    :local,
+    "walk",
+    `{"bog":4321,"steps":[0,1,2,3,7,12,16,20,24],"decision":"named_it",`
+      + `"guess":{"person":"col","place":"forge","time":"flood","trouble":"letter"}}`,
+  )
+  tab.store(:local, "endings", `["told","only_a_walk"]`)
+  tab.visit("/")
+  expect tab.texts(css(".tally .mark"))
+    == ["firm", "firm", "3 links", "firm", "firm", "1 link", "firm", "firm", "firm"]
+  expect tab.has_text(css(".reply"), "I was handed a letter at the forge, to bring to Big Col.")
+  expect tab.texts(css(".found")) == ["Bog 4321. You've found 2 of the 6 endings."]
+}
+
+// The page runs as JavaScript, and the test that holds every bog to its history doesn't.
+test "an address gives the bog with that number" {
+  number = each(1, 4321, 9999)
+  tab = open_bog()
+  tab.visit("/?bog={number}")
+  expect tab.texts(css(".tussock .name")) == Bog.numbered(number).layout.map(it => Text(it.label))
+  expect tab.address() == "/?bog={number}"
 }

@@ -25,9 +25,9 @@ pub fn invent(edit rng: Rng) -> History {
   }
 }
 
-fn pick<T: Copy>(edit rng: Rng, choices: [T]) -> T {
-  rng.choice(choices) else panic("there's nothing to pick from")
-}
+// Stet promises the same numbers in every release for `below`, `sample` and `shuffle`, but not for
+// `choice`, and a bog's number has to keep its history.
+fn pick<T: Copy>(edit rng: Rng, choices: [T]) -> T { choices[rng.below(choices.size)] }
 
 fn deal_grounds(edit rng: Rng, event: Event) -> Grounds {
   var grounds = Subject.all.map(it => if event.touches(it) { Ground.raw } else { Ground.firm })
