@@ -146,7 +146,7 @@ pub fn remarks(subject: Subject) -> List<Str> {
     ]
     :potatoes => [
       "Balls of flour, since you ask, and not a spot of blight.",
-      "Seaweed is the secret, and you're not to spread that.",
+      "Seaweed is the trick, and you're not to spread that.",
       "The first of the year wants nothing but butter and quiet.",
     ]
     :wireless => [

@@ -3,27 +3,37 @@ import ../rules/history { Event, Ground, Tie }
 import ../rules/subjects { Trouble }
 import ../rules/talk
 
-// A word by which a listener would know that a subject had come up.
-table keyword(subject: Subject) -> Str {
-  :drought  => "dry summer"
-  :gale     => "big wind"
-  :winter   => "moved away"
-  :hall     => "dance hall"
-  :nan      => "nan tully"
-  :col      => "big col"
-  :boats    => "boat"
-  :dogs     => "dog"
-  :potatoes => "potato"
-  :curlews  => "curlew"
-  else      => subject.name
+// The words by which a listener would know that a subject had come up.
+fn keywords(subject: Subject) -> List<Str> {
+  match subject {
+    :mother => ["mother", "mam"]
+    :father => ["father", "dad"]
+    :drought => ["dry summer"]
+    :gale => ["big wind"]
+    :winter => ["moved away", "winter he left"]
+    :hall => ["dance hall"]
+    :nan => ["nan tully"]
+    :col => ["big col"]
+    :boats => ["boat"]
+    :dogs => ["dog"]
+    :potatoes => ["potato"]
+    :curlews => ["curlew"]
+    else => [subject.name]
+  }
 }
 
 fn mentioned(sentence: Str) -> List<Subject> {
   lower = sentence.lower_ascii()
-  Subject.all.filter(subject => lower.contains(keyword(subject)))
+  Subject.all.filter(subject => keywords(subject).any(word => lower.contains(word)))
 }
 
 fn sentence_count(text: Str) -> Int { text.bytes.count(byte => byte is '.' | '?' | '!') }
+
+test "a tussock's label and your question name its own subject, and no other" {
+  subject = each(Subject.all)
+  expect mentioned(subject.label) == [subject]
+  expect mentioned(small_talk.question(subject)) == [subject]
+}
 
 test "a tie's sentence names its two subjects and no others" {
   owner = each(Subject.all)
@@ -54,12 +64,17 @@ test "a painful fact names only the subjects that it's about" {
 // Words by which a listener would know which trouble he meant.
 fn telltales(trouble: Trouble) -> List<Str> {
   match trouble {
-    :fire => ["fire", "burned", "lamp", "paraffin"]
-    :money => ["stole", "money", "thief", "tea tin"]
-    :letter => ["letter", "postman"]
-    :promise => ["promise", "swore", "my word", "Canada"]
-    :fall => ["fell", "fall", "ladder"]
-    :secret => ["secret", "laugh"]
+    :fire => ["fire", "burned", "lamp", "paraffin", "the range", "bucket", "red sky"]
+    :money => ["stole", "money", "thief", "tea tin", "my change", "cards", "treasurer", "shilling"]
+    :letter => ["letter", "postman", "drawer", "stamp", "two pages", "an answer"]
+    :promise => [
+      "promise", "swore", "my word", "Canada", "I'll be anywhere", "punched", "a bag", "o'clock",
+    ]
+    :fall => ["fell", "fall", "ladder", "the other way", "stick coming", "hands close", "a height"]
+    :secret => [
+      "secret", "laughing", "a laugh", "crowd laugh", "talker", "a drink", "want kept",
+      "your mouth",
+    ]
   }
 }
 
@@ -70,11 +85,47 @@ fn troubles_in(text: Str) -> List<Trouble> {
 test "a painful fact's words are about its own trouble, and no other" {
   trouble = each(Trouble.all)
   event = Event { person: :peg, place: :forge, time: :comet, trouble }
+  expect troubles_in(trouble.label) == [trouble]
   expect troubles_in(words(:denial(trouble))) == [trouble]
   expect troubles_in(words(:story(event))) == [trouble]
-  expect troubles_in(List.filled_by(5, it => words(:scar(trouble, it))).join(" ")) == [trouble]
+  for number in 0..5 {
+    expect troubles_in(words(:scar(trouble, number))) == [trouble]
+  }
+
   for subject in [event.person, event.place, event.time] {
     expect troubles_in(words(:confession(trouble, subject))) == [trouble]
+  }
+}
+
+// He says these whatever his trust, and whatever the trouble is.
+test "nothing in an answer hints at a trouble" {
+  subject = each(Subject.all)
+  expect troubles_in(words(:brush_off(subject))).is_empty()
+  expect mentioned(words(:brush_off(subject))).is_empty()
+  for number in 0..3 {
+    expect troubles_in(words(:remark(subject, number))).is_empty()
+  }
+
+  for other in Subject.all.filter(it => Int(it.kind) < Int(subject.kind)) {
+    expect troubles_in(words(:tie(Tie { owner: subject, other }))).is_empty()
+  }
+}
+
+fn is_negative(word: Str) -> Bool {
+  word is "no" | "not" | "never" | "nothing" | "nobody" or word.ends_with("n't")
+}
+
+// How many negatives there are in each clause that names a trouble.
+fn negatives(sentence: Str) -> List<Int> {
+  clauses = sentence.split(',').list().filter(clause => not troubles_in(clause).is_empty())
+  clauses.map(clause => clause.lower_ascii().words().list().count(is_negative))
+}
+
+test "a denial says that it didn't happen, and a confession says that it did" {
+  trouble = each(Trouble.all)
+  expect negatives(words(:denial(trouble))) == [1]
+  for subject in [Subject.peg, :forge, :comet] {
+    expect negatives(words(:confession(trouble, subject))).max() == 0
   }
 }
 
