@@ -144,3 +144,51 @@ test "no two subjects draw the same painful fact from him" (number: BogNumber) {
 }
 
 expect words(:tie(Tie { owner: :mill, other: :mother })).starts_with("Your mother did the weighing")
+
+// All that he can say, under headings that give what must be so for him to say it.
+fn script() -> List<Text> {
+  var lines = List<Text>()
+  for trouble in Trouble.all {
+    lines.extend(["# Only if it wasn't {trouble.label}", words(:denial(trouble))])
+    lines.push("# Only if it was {trouble.label}")
+    for number in 0..5 { lines.push(words(:scar(trouble, number))) }
+
+    lines.push("# Only if it was {trouble.label}, and touched Peg, the forge or the comet")
+    for subject in [Subject.peg, :forge, :comet] {
+      lines.push(words(:confession(trouble, subject)))
+    }
+
+    lines.push(words(:story(Event { person: :peg, place: :forge, time: :comet, trouble })))
+  }
+
+  event = Event { person: :peg, place: :forge, time: :comet, trouble: :fire }
+  lines.extend(["# Only if you named it rightly", words(:yes(event))])
+  lines.extend(["# Only if you named it wrongly", words(:no(event))])
+  lines.push("# Of any subject that the event touches")
+  for brush_off in Set.of(Subject.all.map(it => words(:brush_off(it)))) { lines.push(brush_off) }
+
+  for subject in Subject.all {
+    lines.push("# In any family whose event doesn't touch {subject.label}")
+    for number in 0..3 { lines.push(words(:remark(subject, number))) }
+
+    others = [Subject.peg, :forge, :comet].filter(it => Int(it.kind) < Int(subject.kind))
+    if not others.is_empty() {
+      lines.push("# Only if that's tied to the other subject named")
+    }
+
+    for other in others { lines.push(words(:tie(Tie { owner: subject, other }))) }
+  }
+
+  lines
+}
+
+const read_through: Str = embed "read_through.txt"
+
+// No rule can tell whether any English is true, so read_through.txt keeps a copy that has been read
+// for that. If you reword a line, check it against its heading there, and then change the copy.
+test "he says only lines that have been read against what they must mean" {
+  said = script()
+  for at, line in read_through.lines() { expect said.get(at) == line }
+
+  expect said.size == read_through.lines().size
+}
