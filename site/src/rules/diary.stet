@@ -30,6 +30,10 @@ pub fn Diary.about(walk: Walk, guess: Guess) -> Diary {
 
 // Goes as far as the rules allow.
 pub fn Diary.replay(self) -> Walk {
+  claim result.bog.number == @bog
+  claim result.exchanges.size <= @steps.size
+  claim every i, exchange in result.exchanges { exchange.spot == @steps[i] }
+
   var walk = Walk(Bog.numbered(@bog))
   for spot in @steps {
     if not walk.step(spot) { return walk }

@@ -18,6 +18,12 @@ pub data Guess {
 Guess is Json
 
 pub fn Guess.whole(self) -> Event? {
+  claim (result is none) == (@person is none or @place is none or @time is none or @trouble is none)
+  claim if result is some(event) {
+    (@person, @place, @time) == (some(event.person), some(event.place), some(event.time))
+      and @trouble == event.trouble
+  }
+
   Event { person: try @person, place: try @place, time: try @time, trouble: try @trouble }
 }
 
@@ -50,12 +56,33 @@ Ending is Json
 // `reply` is none if you kept silent, since then so does he.
 pub data Parting { choice: Choice, ending: Ending, reply: Statement? }
 
+// All six endings, and the reply that goes with each. He answers just what you asked.
+pub spec fn follows_from(parting: Parting, truth: Event, choice: Choice, trust: Trust) -> Bool {
+  parting.choice == choice and match choice {
+    :name_it(named) => if named != truth {
+      parting.ending == :mistaken and parting.reply == Statement.no(named)
+    } else if trust >= 9 {
+      parting.ending == :told and parting.reply == Statement.story(named)
+    } else {
+      parting.ending == :too_soon and parting.reply == Statement.yes(named)
+    }
+    :walk_around(guess) => {
+      knows =
+        guess.person == truth.person and guess.place == truth.place and guess.time == truth.time
+      parting.reply is none
+        and parting.ending
+          == if trust < 7 { :only_a_walk } else if knows { :understood } else { :good_company }
+    }
+  }
+}
+
 pub fn part(history: History, choice: Choice, trust: Trust) -> Parting {
   claim if result.reply is some(reply) {
     is_true(history, reply) and (price(reply) else 0) <= trust
   }
 
   claim (result.ending == :told) == (choice == :name_it(history.event) and trust >= 9)
+  claim follows_from(result, history.event, choice, trust)
 
   match choice {
     :name_it(event) => {

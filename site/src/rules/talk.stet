@@ -33,6 +33,16 @@ pub spec fn is_true(history: History, statement: Statement) -> Bool {
   }
 }
 
+// What he says on a tussock is about its subject. A denial and a scar name no subject at all.
+pub spec fn is_about(subject: Subject, statement: Statement) -> Bool {
+  match statement {
+    :brush_off(named) | :remark(named, _) | :confession(_, named) => named == subject
+    :tie(tie) => tie.owner == subject or tie.other == subject
+    :denial(_) | :scar(_, _) => true
+    :story(_) | :yes(_) | :no(_) => false
+  }
+}
+
 // The trust that a statement takes. It's none for anything that isn't a painful fact.
 pub spec fn price(statement: Statement) -> Int? {
   match statement {
@@ -52,6 +62,7 @@ pub fn trust_needed(links: Int) -> Int { 9 - 2 * links }
 pub fn answer(history: History, subject: Subject, heard: [Tie]) -> List<Statement> {
   claim result.size == (history.ground(subject).links else 5)
   claim every statement in result { is_true(history, statement) and price(statement) is none }
+  claim every statement in result { is_about(subject, statement) }
   claim has_clue(history, subject, result)
 
   ground = history.ground(subject)
@@ -102,6 +113,8 @@ pub fn confidence(history: History, subject: Subject, trust: Trust) -> Statement
     is_true(history, fact) and price(fact) is some(needed) and needed <= trust
   }
 
+  claim if result is some(fact) { is_about(subject, fact) }
+
   ground = history.ground(subject)
   if trust < trust_needed(try ground.links) { return none }
 
@@ -127,6 +140,7 @@ fn other_trouble(trouble: Trouble, number: Size) -> Trouble {
 pub fn reply_to_naming(history: History, guess: Event, trust: Trust) -> Statement {
   claim is_true(history, result) and (price(result) else 0) <= trust
   claim (result is :story(_)) == (guess == history.event and trust >= 9)
+  claim result is :story(named) | :yes(named) | :no(named) and named == guess
 
   if guess != history.event { return :no(guess) }
   if trust >= trust_needed(0) { :story(guess) } else { :yes(guess) }

@@ -1,9 +1,9 @@
 // One crossing of a bog: the steps taken, what was said at each, and the trust between you.
 import ./bog { Bog, Spot, are_neighbors, last_row, row }
-import ./ending { Choice, Parting }
+import ./ending { Choice, Parting, follows_from }
 import ./history { Ground, History, Tie }
 import ./subjects { Subject }
-import ./talk { Statement, Trust, has_clue, is_true, most_trust, price }
+import ./talk { Statement, Trust, has_clue, is_about, is_true, most_trust, price }
 
 // The light lasts for this many steps.
 pub const daylight = 15
@@ -42,8 +42,21 @@ spec fn is_faithful(history: History, exchange: Exchange) -> Bool {
     and exchange.answer.size == (exchange.ground.links else 5)
     and (every statement in exchange.answer { may_say(history, statement, 0) })
     and (if exchange.confidence is some(fact) { may_say(history, fact, exchange.trust_before) })
+    and (every statement in exchange.answer { is_about(exchange.subject, statement) })
+    and (if exchange.confidence is some(fact) { is_about(exchange.subject, fact) })
     and has_clue(history, exchange.subject, exchange.answer)
-    and (exchange.confidence is none or is_trusted_at(exchange.ground, exchange.trust_before))
+    and (exchange.confidence is not none) == is_trusted_at(exchange.ground, exchange.trust_before)
+}
+
+// These are the figures that the help gives.
+spec fn trust_after_raising(ground: Ground, was_raised: Bool, trust: Trust) -> Int {
+  match ground {
+    :firm => if was_raised { trust } else { min(trust + 2, 10) }
+    :faint => if was_raised { trust } else { min(trust + 1, 10) }
+    :tender => trust
+    :sore => max(trust - 1, 0)
+    :raw => max(trust - 3, 0)
+  }
 }
 
 pub type Walk {
@@ -53,7 +66,15 @@ pub type Walk {
   pub readonly parting: Parting?,
 }
   claim every exchange in @exchanges { is_faithful(@bog.history, exchange) }
+  claim every exchange in @exchanges { exchange.subject == @bog.layout[exchange.spot] }
   claim if @parting?.reply is some(reply) { may_say(@bog.history, reply, @trust) }
+
+  // His trust starts at 2, and changes only on a step.
+  claim (@exchanges.first()?.trust_before else @trust) == 2
+  claim every i in 1..@exchanges.size {
+    @exchanges[i].trust_before == @exchanges[i - 1].trust_after
+  }
+  claim if @exchanges.last() is some(last) { @trust == last.trust_after }
 
   // There's always light enough left to reach the far side.
   claim if @exchanges.last() is some(last) {
@@ -61,6 +82,8 @@ pub type Walk {
   }
 
 pub fn Walk.new(take bog: Bog) -> Walk {
+  claim identical(result.bog, bog) and result.exchanges.is_empty() and result.parting is none
+
   Walk { bog, exchanges: [], trust: first_trust, parting: none }
 }
 
@@ -129,6 +152,15 @@ pub fn Walk.step(edit self, to: Spot) -> Bool {
       and (last.confidence is not none) == is_trusted_at(last.ground, old @trust)
   }
 
+  claim if result {
+    spec subject = @bog.layout[to]
+    spec was_raised = any earlier in old @exchanges { earlier.subject == subject }
+    @trust == trust_after_raising(@bog.history.ground(subject), was_raised, old @trust)
+  }
+
+  // Once you've chosen, he says no more.
+  claim identical(@parting, old @parting) and (@parting is none or not result)
+
   // Only a subject within two links of the event can cost you any trust.
   claim @trust >= old @trust or @bog.history.ground(@bog.layout[to]) is :raw | :sore
 
@@ -158,6 +190,10 @@ pub fn Walk.finish(edit self, choice: Choice) -> Bool {
   claim result or identical(self, old self)
   claim if result {
     (@parting?.reply is some(:story(_))) == (choice == :name_it(@bog.history.event) and @trust >= 9)
+  }
+
+  claim if result {
+    @parting is some(parting) and follows_from(parting, @bog.history.event, choice, @trust)
   }
 
   if not @is_at_gate() or @parting is not none { return false }
