@@ -26,6 +26,23 @@ test "each step shows its links, its answer and what it did to his trust" {
   expect tab.texts(css(".stage .mark")) == ["3 links", "firm", "4 links", "2 links", "1 link"]
 }
 
+test "each step shows your question about its subject, and what the ground did" {
+  tab = open_bog()
+  raise(tab, ["Big Col", "the electric", "Aunt Peg", "Nan Tully"])
+  expect tab.texts(css(".you")) == [
+    "“Was Big Col really that big?”",
+    "“Do you remember the electric coming?”",
+    "“Do you ever hear from Aunt Peg?”",
+    "“Who's Nan Tully, exactly?”",
+  ]
+
+  expect tab.texts(css(".gesture"))[1..] == [
+    "Nothing stirs. He very nearly smiles.",
+    "The ground shudders. He walks a bit faster.",
+    "The whole bog heaves. His jaw sets.",
+  ]
+}
+
 test "he keeps a painful fact back, and volunteers it once he trusts you" {
   tab = open_bog()
   raise(tab, ["curlews", "cutting turf"])

@@ -31,11 +31,20 @@ fn could_be(walk: Walk, subject: Subject, ground: Ground, ties: [Tie]) -> Bool {
 
 // The subjects that he has tied to this one.
 pub fn heard_with(walk: Walk, subject: Subject) -> List<Subject> {
+  claim every other: Subject {
+    result.has(other) == (any exchange in walk.exchanges {
+      exchange.answer.has(:tie(Tie { owner: subject, other }))
+        or exchange.answer.has(:tie(Tie { owner: other, other: subject }))
+    })
+  }
+
   walk.heard_ties().filter(tie => tie.has(subject)).map(tie => tie.far_end(subject))
 }
 
 // His first answer on each subject at two links. Each of these names one of the event's subjects.
 pub fn leads(walk: Walk) -> List<Exchange> {
+  claim every lead in result { walk.exchanges.has(lead) and lead.ground == :sore }
+
   var found = List<Exchange>()
   for exchange in walk.exchanges {
     is_new = not found.any(earlier => earlier.subject == exchange.subject)
@@ -47,6 +56,11 @@ pub fn leads(walk: Walk) -> List<Exchange> {
 
 // The painful facts that he has volunteered, each of them once.
 pub fn confided(walk: Walk) -> List<Statement> {
+  // The notebook is no way round his trust.
+  claim every fact: Statement {
+    result.has(fact) == walk.exchanges.any(it => it.confidence == fact)
+  }
+
   var facts = List<Statement>()
   for exchange in walk.exchanges {
     if exchange.confidence is some(fact) and not facts.has(fact) { facts.push(fact) }
@@ -58,6 +72,7 @@ pub fn confided(walk: Walk) -> List<Statement> {
 // The troubles that he has said it wasn't.
 pub fn denied(walk: Walk) -> List<Trouble> {
   claim not result.has(walk.bog.history.event.trouble)
+  claim every trouble: Trouble { result.has(trouble) == confided(walk).has(:denial(trouble)) }
 
   Trouble.all.filter(
     trouble => walk.exchanges.any(it => it.confidence == Statement.denial(trouble))

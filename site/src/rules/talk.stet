@@ -64,6 +64,7 @@ pub fn answer(history: History, subject: Subject, heard: [Tie]) -> List<Statemen
   claim every statement in result { is_true(history, statement) and price(statement) is none }
   claim every statement in result { is_about(subject, statement) }
   claim has_clue(history, subject, result)
+  claim result.count(is_tie) == if history.ground(subject) == :raw { 0 } else { 2 }
 
   ground = history.ground(subject)
   if ground == :raw { return [:brush_off(subject)] }
@@ -74,6 +75,8 @@ pub fn answer(history: History, subject: Subject, heard: [Tie]) -> List<Statemen
   said.push(:tie(second))
   said
 }
+
+pub spec fn is_tie(statement: Statement) -> Bool { statement is :tie(_) }
 
 // From two to four links, an answer holds a tie that leads inward.
 pub spec fn has_clue(history: History, subject: Subject, said: [Statement]) -> Bool {

@@ -3,7 +3,7 @@ import ./bog { Bog, Spot, are_neighbors, last_row, row }
 import ./ending { Choice, Parting, follows_from }
 import ./history { Ground, History, Tie }
 import ./subjects { Subject }
-import ./talk { Statement, Trust, has_clue, is_about, is_true, most_trust, price }
+import ./talk { Statement, Trust, has_clue, is_about, is_tie, is_true, most_trust, price }
 
 // The light lasts for this many steps.
 pub const daylight = 15
@@ -22,6 +22,8 @@ pub data Exchange {
 
 // The other subjects that came into his answer.
 pub fn Exchange.mentions(self) -> List<Subject> {
+  claim result.size == @answer.count(is_tie)
+
   @answer.filter_map(said => if said is :tie(tie) { some(tie.far_end(@subject)) } else { none })
 }
 
@@ -45,6 +47,7 @@ spec fn is_faithful(history: History, exchange: Exchange) -> Bool {
     and (every statement in exchange.answer { is_about(exchange.subject, statement) })
     and (if exchange.confidence is some(fact) { is_about(exchange.subject, fact) })
     and has_clue(history, exchange.subject, exchange.answer)
+    and exchange.answer.count(is_tie) == (if exchange.ground == :raw { 0 } else { 2 })
     and (exchange.confidence is not none) == is_trusted_at(exchange.ground, exchange.trust_before)
 }
 
@@ -101,15 +104,44 @@ pub fn Walk.has_raised(self, subject: Subject) -> Bool {
 // The ties that he has mentioned, each of them once.
 pub fn Walk.heard_ties(self) -> List<Tie> {
   claim every tie in result { @bog.history.ties.has(tie) }
+  claim every tie: Tie {
+    result.has(tie) == @exchanges.any(it => it.answer.has(:tie(tie)))
+  }
 
   var ties = List<Tie>()
-  for exchange in @exchanges {
-    for statement in exchange.answer {
+  for at, exchange in @exchanges {
+    invariant every tie: Tie {
+      ties.has(tie) == @exchanges[..at].any(it => it.answer.has(:tie(tie)))
+    }
+
+    spec earlier = ties
+    for done, statement in exchange.answer {
+      invariant every tie: Tie {
+        ties.has(tie) == (earlier.has(tie) or exchange.answer[..done].has(:tie(tie)))
+      }
+
       if statement is :tie(tie) and not ties.has(tie) { ties.push(tie) }
     }
   }
 
   ties
+}
+
+// The page spells out a clue under each answer, and this is what it says: two subjects came up,
+// and both are firm, or one of them is a link nearer. If none came up, you're on part of the event.
+pub proof fn each_clue_is_true(walk: Walk, exchange: Exchange) {
+  require walk.exchanges.has(exchange)
+
+  spec history = walk.bog.history
+  spec others = exchange.mentions()
+  claim others.size == if history.event.touches(exchange.subject) { 0 } else { 2 }
+  claim if exchange.ground == :firm {
+    every other in others { history.ground(other) == :firm }
+  }
+
+  claim if exchange.ground.links is some(links) and links > 1 {
+    any other in others { history.ground(other).links == links - 1 }
+  }
 }
 
 pub type Reach = open | underfoot | too_far | too_late | walk_over

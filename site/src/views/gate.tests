@@ -57,6 +57,16 @@ test "keeping silent with no guess is warm or cold by his trust" {
   expect ending(tab) == [title]
 }
 
+// A reload plays the choice again from the guess, so a later guess would change his reply.
+test "once you've named it, your guess can't be changed, and a reload gives the same reply" {
+  tab = at_gate(kind_way, ["Nan Tully", "the chapel", "the comet", "a fire"])
+  tab.click("Name it")
+  tab.click("Notebook")
+  expect tab.count(css(".guess button")) == 24 and tab.count(css(".guess button:enabled")) == 0
+  tab.reload()
+  expect tab.texts(css(".reply")) == ["“No. That's not how it was.”"]
+}
+
 test "you can turn back from the gate, and your guess is kept" {
   tab = at_gate(kind_way, ["Nan Tully"])
   tab.press("escape")

@@ -33,6 +33,8 @@ test "the notebook keeps one suspect of each kind, and a second press takes it b
   expect tab.has_text(css(".confided"), "Nothing yet")
   suspect(tab, ["Aunt Peg", "Nan Tully", "the mill", "the flood", "the flood", "a fire"])
   expect tab.texts(css(".guess [aria-pressed=true]")) == ["Nan Tully", "the mill", "a fire"]
+  suspect(tab, ["a fire"])
+  expect tab.texts(css(".guess [aria-pressed=true]")) == ["Nan Tully", "the mill"]
 }
 
 test "the notebook lists what he confides once, and strikes out what he denies" {
@@ -41,6 +43,16 @@ test "the notebook lists what he confides once, and strikes out what he denies" 
   tab.click("Notebook")
   expect tab.texts(css(".confided q")) == ["There's a thing I did once, but nothing was burned."]
   expect tab.texts(css(".guess s")) == ["a fire"]
+}
+
+test "the notebook shows only what you've felt or can work out" {
+  tab = open_bog()
+  raise(tab, ["the forge", "cutting turf"])
+  tab.click("Notebook")
+  expect tab.texts(css(".guess button:has(b) span"))
+    == ["Cousin Davy", "the chapel", "the forge", "the big wind"]
+  expect tab.texts(css(".guess b")) == ["2–4", "1–3", "3 links", "1–3"]
+  expect tab.count(css(".confided q")) == 0 and tab.count(css(".guess s")) == 0
 }
 
 test "a step turns back from the notebook to the talk" {
