@@ -82,6 +82,7 @@ test "every one of the bogs can be made, talked about and crossed kindly" {
   for number in 1..=bog_count {
     bog = Bog.numbered(number)
     expect Subject.all.all(subject => not talk.answer(bog.history, subject, []).is_empty())
+    expect Set.of(bog.layout).size == Subject.all.size
     expect has_kind_crossing(Walk(bog))
   }
 }

@@ -1,4 +1,4 @@
-import ../rules/bog { Bog, BogNumber }
+import ../rules/bog { Bog, BogNumber, bog_count }
 import ../rules/history { Event, Ground, Tie }
 import ../rules/subjects { Trouble }
 import ../rules/talk
@@ -134,6 +134,20 @@ test "an answer, once in words, has a sentence for each link" (number: BogNumber
   for subject in Subject.all {
     text = talk.answer(history, subject, []).map(words).join(" ")
     expect sentence_count(text) == (history.ground(subject).links else 5)
+  }
+}
+
+// Two sentences from one fact would contradict each other, as if two people had taught him to row.
+test "in every bog, all that he might say has words, and no fact is told two ways" {
+  set_time_limit(3m)
+  for number in 1..=bog_count {
+    history = Bog.numbered(number).history
+    facts = history.ties.map(tie => fact(tie.owner, tie.other.kind) else panic("it has no words"))
+    expect Set.of(facts).size == history.ties.size
+    for subject in Subject.all {
+      for said in talk.answer(history, subject, []) { expect sentence_count(words(said)) == 1 }
+      if talk.confidence(history, subject, 10) is some(said) { expect words(said).ends_with(".") }
+    }
   }
 }
 
