@@ -1,5 +1,8 @@
-import test_tabs { BrowserTab, css, wait }
+import test_tabs { BrowserTab, TestColor, css, wait }
 import ../playing { kind_way, open_bog, raise, suspect, the_truth }
+import ../picture/brush { Point }
+import ../rules/bog { Bog }
+import ../rules/subjects { Subject }
 
 with test_tabs
 
@@ -27,6 +30,7 @@ fn has_raincoat(tab: BrowserTab, subject: Str) -> Bool {
 test "the water shows one more ring for each link nearer, and none until you've stood there" {
   set_time_limit(2m)
   tab = open_bog()
+  tab.set_reduced_motion(each(false, true))
   wait(1s)
   expect rings(tab, "the comet") == 0
   subjects = ["the mill", "curlews", "the forge", "cutting turf", "the comet"]
@@ -90,6 +94,28 @@ test "a soft tussock goes on quivering, and a firm one stands still" {
   expect travel(tab, "curlews") == 0 and travel(tab, "the comet") >= 2
 }
 
+// A sample of the colors in the sky, the water, and the tussocks that you've stood on.
+fn glimpse(tab: BrowserTab) -> List<TestColor> {
+  (x, y) = center(tab, "the comet")
+  List.filled_by(60, at => tab.color_at(css("canvas"), x - 90.0 + 3.0 * F64(at), y + 6.0))
+    + List.filled_by(60, at => tab.color_at(css("canvas"), 660.0, 13.0 * F64(at)))
+}
+
+test "for someone who asks for less motion, the picture catches up at once and holds still" {
+  set_time_limit(2m)
+  is_reduced = each(true, false)
+  tab = open_bog()
+  tab.set_reduced_motion(is_reduced)
+  tab.reload()
+  tab.set_frame_rate(4)
+  raise(tab, ["curlews", "the comet"])
+  wait(300ms)
+  expect has_raincoat(tab, "the comet") == is_reduced
+  before = glimpse(tab)
+  wait(1s)
+  expect (glimpse(tab) == before) == is_reduced
+}
+
 fn has_thread(tab: BrowserTab, subject: Str) -> Bool {
   (x, y) = center(tab, subject)
   color = tab.color_at(css("canvas"), x, y)
@@ -104,20 +130,92 @@ test "threads run to the two subjects that he mentioned, and not to a tie that h
     == [true, true, false]
 }
 
-// The color in the middle of a subject's knot, under the bog. There its button is hung 35% above.
-fn knot(tab: BrowserTab, subject: Str) -> (Int, Int, Int) {
+fn under_the_bog(is_reduced: Bool = false) -> BrowserTab {
+  tab = open_bog()
+  tab.set_reduced_motion(is_reduced)
+  raise(tab, kind_way)
+  for button in ["Go to the gate", "Walk him around it", "Look under the bog"] { tab.click(button) }
+
+  wait(3s)
+  tab
+}
+
+// The middle of a subject's knot, under the bog. There its button is hung 35% above.
+fn knot_place(tab: BrowserTab, subject: Str) -> Point {
   box = tab.bounding_box(subject)
-  color = tab.color_at(css("canvas"), box.x + box.width / 2.0, box.y + box.height * 0.35)
+  Point { x: box.x + box.width / 2.0, y: box.y + box.height * 0.35 }
+}
+
+fn knot(tab: BrowserTab, subject: Str) -> (Int, Int, Int) {
+  at = knot_place(tab, subject)
+  color = tab.color_at(css("canvas"), at.x, at.y)
   (color.r, color.g, color.b)
 }
 
 test "under the bog, a knot is filled with its ground's color if you raised it" {
   set_time_limit(2m)
-  tab = open_bog()
-  raise(tab, kind_way)
-  for button in ["Go to the gate", "Walk him around it", "Look under the bog"] { tab.click(button) }
-
-  wait(3s)
+  tab = under_the_bog(is_reduced: each(false, true))
   expect knot(tab, "bees") == (0xa5, 0xdc, 0x8f) and knot(tab, "the big wind") == (0xf3, 0xdc, 0x72)
   expect knot(tab, "Nan Tully") == (0x1a, 0x17, 0x12)
+}
+
+fn brightness(tab: BrowserTab, x: F64, y: F64) -> Int {
+  color = tab.color_at(css("canvas"), x, y)
+  color.r + color.g + color.b
+}
+
+// Points along the way that a root would take, hanging between two depths or arching within one.
+fn root_course(from: Point, to: Point) -> List<Point> {
+  bend = if (from.y - to.y).abs() < 1.0 { from.y - 0.04 * 820.0 } else { (from.y + to.y) / 2.0 }
+  (first, second) = (Point { ..from, y: bend }, Point { ..to, y: bend })
+  [0.2, 0.3, 0.4, 0.5, 0.6, 0.7, 0.8].map(share => {
+    middle = first.toward(second, share)
+    from
+      .toward(first, share)
+      .toward(middle, share)
+      .toward(middle.toward(second.toward(to, share), share), share)
+  })
+}
+
+// A root is brighter than the peat beside it, all the way along.
+fn has_root(tab: BrowserTab, from: Point, to: Point) -> Bool {
+  root_course(from, to).all(at => {
+    here = brightness(tab, at.x, at.y)
+    [(4.0, 4.0), (4.0, -4.0), (-4.0, 4.0), (-4.0, -4.0)].any(
+      ((right, down)) => here > brightness(tab, at.x + right, at.y + down) + 25
+    )
+  })
+}
+
+test "under the bog, a root joins each pair of tied subjects, and no other pair" {
+  set_time_limit(3m)
+  tab = under_the_bog()
+  history = Bog.numbered(7).history
+  knots = Subject.all.map(subject => knot_place(tab, subject.label))
+  var painted = List<(Subject, Subject)>()
+  for a in Subject.all {
+    for b in Subject.all[..Int(a)] {
+      // Two roots in a line would pass for one that skips a depth.
+      if (history.ground(a).tremor - history.ground(b).tremor).abs() > 1 { continue }
+      if has_root(tab, knots[Int(a)], knots[Int(b)]) { painted.push((a, b)) }
+    }
+  }
+
+  expect painted
+    == history.ties.map(tie => (tie.owner, tie.other)).sorted_by(((a, b)) => (Int(a), Int(b)))
+
+  event = Point { x: 476.0, y: 0.885 * 820.0 }
+  expect [Subject.nan, :chapel, :comet].all(subject => has_root(tab, knots[Int(subject)], event))
+}
+
+test "under the bog, pointing at a subject lights its chain down to the event" {
+  set_time_limit(2m)
+  tab = under_the_bog()
+  var chain = ["the mill", "boats", "Aunt Peg", "the comet"].map(it => knot_place(tab, it))
+  chain.push(Point { x: 476.0, y: 0.885 * 820.0 })
+  halfway = List.filled_by(4, link => chain[link].toward(chain[link + 1], 0.5))
+  expect halfway.all(at => brightness(tab, at.x, at.y) < 600)
+  tab.hover("the mill")
+  wait(1s)
+  expect halfway.all(at => brightness(tab, at.x, at.y) == 255 + 243 + 208)
 }
