@@ -2,7 +2,7 @@
 // subject at the depth of its links, and the event at the bottom.
 import browser
 import ../rules/chains { shortest_chain }
-import ../rules/history { Ground, History }
+import ../rules/history { Ground, History, Tie }
 import ../rules/subjects { Subject }
 import ../rules/walk { Walk }
 import ../words/narration
@@ -47,17 +47,17 @@ pub fn lay_out(history: History) -> List<Point> {
 }
 
 pub fn paint(brush: Brush, walk: Walk, in_view: Subject?) {
+  // Every tie in the history is painted, and no other.
+  claim every tie in walk.bog.history.ties { paint_tie(tie: tie) called }
+  claim before paint_tie(_, _, tie, _) { walk.bog.history.ties.has(tie) }
+
   history = walk.bog.history
   places = lay_out(history).map(place => brush.pixels(place))
   event = brush.pixels(event_place)
   paint_peat(brush)
   paint_event(brush, event)
 
-  for tie in history.ties {
-    color = tremor.color(history.ground(tie.owner))
-      .css(if history.ground(tie.owner) == :firm { 0.18 } else { 0.45 })
-    paint_root(brush, places[Int(tie.owner)], places[Int(tie.other)], 1.3, color)
-  }
+  for tie in history.ties { paint_tie(brush, places, tie, history.ground(tie.owner)) }
 
   for subject in history.subjects_on(:raw) {
     paint_root(brush, places[Int(subject)], event, 2.2, tremor.color(:raw).css(0.8))
@@ -104,6 +104,16 @@ fn paint_event(brush: Brush, at: Point) {
   brush.glow(at, 380.0 * brush.unit() * breath, ember, 0.34, squash: 0.5)
   brush.glow(at, 50.0 * brush.unit() * breath, hex(0xffd9a0), 0.95)
   brush.oval(at.x, at.y, 10.0 * brush.unit(), 10.0 * brush.unit(), "#fff3d0")
+}
+
+fn paint_tie(brush: Brush, places: [Point], tie: Tie, ground: Ground) {
+  claim paint_root.calls.size == 1
+  claim before paint_root(_, from, to, _, _) {
+    identical(from, places[Int(tie.owner)]) and identical(to, places[Int(tie.other)])
+  }
+
+  color = tremor.color(ground).css(if ground == :firm { 0.18 } else { 0.45 })
+  paint_root(brush, places[Int(tie.owner)], places[Int(tie.other)], 1.3, color)
 }
 
 // A tie, which hangs like a root between two layers, and arches within one.

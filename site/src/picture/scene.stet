@@ -31,6 +31,8 @@ pub fn paint(brush: Brush, walk: Walk, motion: Motion, in_view: Subject?) {
 }
 
 fn paint_bog(brush: Brush, walk: Walk, motion: Motion, in_view: Subject?) {
+  claim every spot: Spot { paint_tremor(spot: spot) called }
+
   underfoot = if standing_on(walk) is some(spot) { felt(walk, spot) } else { none }
   quake = F64(underfoot?.tremor else 0) * motion.jolt()
   brush.pen.translate(0, quake * 0.9 * (brush.time * 31.0).sin())
@@ -48,6 +50,12 @@ fn paint_bog(brush: Brush, walk: Walk, motion: Motion, in_view: Subject?) {
 
 // The picture learns of the ground only through this, so it can't give away what you haven't felt.
 fn felt(walk: Walk, spot: Spot) -> Ground? { reckoning.felt(walk, walk.bog.layout[spot]) }
+
+// You've raised this tussock's subject, and this is its true ground.
+spec fn is_felt_as(walk: Walk, spot: Spot, ground: Ground) -> Bool {
+  walk.has_raised(walk.bog.layout[spot])
+    and ground == walk.bog.history.ground(walk.bog.layout[spot])
+}
 
 // It's none on either bank.
 fn standing_on(walk: Walk) -> Spot? {
@@ -67,12 +75,22 @@ fn jolt(walk: Walk, motion: Motion, spot: Spot) -> F64 {
 
 // How far to one side a tussock is at this instant, in pixels.
 fn sway(brush: Brush, walk: Walk, motion: Motion, spot: Spot) -> F64 {
+  claim before swing(shown, _) { is_felt_as(walk, spot, shown) }
+
   ground = felt(walk, spot) else return 0.0
   if is_at_peace(walk) { return 0.0 }
   swing(ground, jolt(walk, motion, spot)) * radius(brush, spot) * (brush.time * 23.0).sin()
 }
 
 fn paint_tremor(brush: Brush, walk: Walk, motion: Motion, spot: Spot) {
+  claim before tremor.paint_rings(_, _, _, shown) { is_felt_as(walk, spot, shown) }
+  claim before tremor.paint_waves(_, _, _, shown, _) { is_felt_as(walk, spot, shown) }
+
+  // Your own tussock's rings wait for you to land, and all of them go once the story is told.
+  claim if walk.has_raised(walk.bog.layout[spot]) and walk.spot() != spot {
+    tremor.paint_rings.calls.size == if walk.parting?.ending is some(:told) { 0 } else { 1 }
+  }
+
   ground = felt(walk, spot) else return
   if standing_on(walk) == spot and motion.hop() < 1.0 { return }
   if is_at_peace(walk) { return }

@@ -14,6 +14,8 @@ pub table color(ground: Ground) -> Color {
 }
 
 pub fn paint_rings(brush: Brush, at: Point, radius: F64, ground: Ground) {
+  claim Brush.ring.calls.size == 5 - (ground.links else 5)
+
   brush.glow(at, radius * 1.9, color(ground), 0.09 * F64(ground.tremor), squash: 0.42)
   brush.pen.line_width = max(1.2, radius * 0.04)
   for ring in 0..ground.tremor {
