@@ -31,6 +31,9 @@ pub live leads = reckoning.leads(@walk)
 pub live confided = reckoning.confided(@walk)
 pub live denied = reckoning.denied(@walk)
 
+// The history stays out of sight until you've chosen.
+tested claim if @is_under { @is_over }
+
 // The subject whose ties are drawn, and the subjects that they lead to.
 pub live in_view = if @pointed_at is none and not @is_over {
   @walk.exchanges.last()?.subject

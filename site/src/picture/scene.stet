@@ -101,6 +101,10 @@ fn paint_tremor(brush: Brush, walk: Walk, motion: Motion, spot: Spot) {
 }
 
 fn paint_tussock(brush: Brush, walk: Walk, motion: Motion, spot: Spot) {
+  claim before tussocks.paint(_, shown) {
+    shown.is_in_flower == (is_felt_as(walk, spot, :firm) or walk.parting?.ending is some(:told))
+  }
+
   at = brush.pixels(places.tussock(spot))
   shift = sway(brush, walk, motion, spot)
   tussock = Tussock {

@@ -73,25 +73,50 @@ test "the bog is still once he has told the story, and not after any other endin
   expect rings(tab, "the mill") == rings_left
 }
 
-// How many pixels a tussock's left edge moves over three seconds. Only its peat is dark and brown.
-fn travel(tab: BrowserTab, subject: Str) -> Int {
-  (x, y) = center(tab, subject)
-  var edges = List<Int>()
-  for _ in 0..12 {
-    wait(250ms)
-    strip = List.filled_by(16, at => tab.color_at(css("canvas"), x - 58.0 + F64(at), y + 9.0))
-    edges.push(strip.find_where(color => color.b < color.r < 55) else panic("there's no peat"))
-  }
+fn spread(places: [Int]) -> Int { (places.max() else 0) - (places.min() else 0) }
 
-  (edges.max() else 0) - (edges.min() else 0)
+// Where a tussock's left edge is. Only its peat is dark and brown.
+fn left_edge(tab: BrowserTab, subject: Str) -> Int {
+  (x, y) = center(tab, subject)
+  strip = List.filled_by(16, at => tab.color_at(css("canvas"), x - 58.0 + F64(at), y + 9.0))
+  strip.find_where(color => color.b < color.r < 55) else panic("there's no peat")
 }
 
-test "a soft tussock goes on quivering, and a firm one stands still" {
-  set_time_limit(2m)
+test "a soft tussock goes on quivering in proportion to its tremor, and a firm one stands still" {
+  set_time_limit(3m)
   tab = open_bog()
-  raise(tab, ["curlews", "the comet", "your mother"])
+  raise(tab, ["the mill", "curlews", "the forge", "cutting turf", "the comet", "your mother"])
   wait(4s)
-  expect travel(tab, "curlews") == 0 and travel(tab, "the comet") >= 2
+  by_tremor = ["curlews", "the mill", "the forge", "cutting turf", "the comet"]
+  var edges = List.filled(5, List<Int>())
+  for _ in 0..12 {
+    wait(250ms)
+    for tremor, subject in by_tremor { edges[tremor].push(left_edge(tab, subject)) }
+  }
+
+  // At this size, each degree of tremor is worth about 0.85 pixels from side to side.
+  for tremor, seen in edges { expect (F64(spread(seen)) - 0.85 * F64(tremor)).abs() < 1.0 }
+}
+
+// How many pixels the top of the house's red door moves, just after you land on this subject.
+fn heave(tab: BrowserTab, subject: Str) -> Int {
+  raise(tab, [subject])
+  wait(500ms)
+  var tops = List<Int>()
+  for _ in 0..4 {
+    wait(250ms)
+    strip = List.filled_by(14, at => tab.color_at(css("canvas"), 609.0, 190.0 + F64(at)))
+    tops.push(strip.find_where(color => color.r > color.g + 40) else panic("there's no door"))
+  }
+
+  spread(tops)
+}
+
+test "the whole bog heaves as you land, and harder nearer the event" {
+  set_time_limit(3m)
+  tab = open_bog()
+  (faint, firm, raw) = (heave(tab, "the mill"), heave(tab, "curlews"), heave(tab, "the comet"))
+  expect firm == 0 and 0 < faint and 2 * faint < raw
 }
 
 // A sample of the colors in the sky, the water, and the tussocks that you've stood on.

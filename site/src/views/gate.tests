@@ -35,12 +35,14 @@ test "naming it rightly without his trust gets two words" {
   tab = at_gate(clumsy_way, the_truth)
   tab.click("Name it")
   expect ending(tab) == ["Too soon"] and tab.texts(css(".reply")) == ["“It was.”"]
+  expect tab.has_text(css(".epilogue"), "You have it right")
 }
 
 test "naming the wrong thing is denied" {
   tab = at_gate(kind_way, ["Nan Tully", "the chapel", "the comet", "a fire"])
   tab.click("Name it")
   expect ending(tab) == ["The wrong grave"] and tab.has_text(css(".reply"), "No.")
+  expect tab.has_text(css(".epilogue"), "Whatever is down there will keep.")
 }
 
 test "half a guess can't be named, but three subjects are enough to walk him around it" {
@@ -48,6 +50,7 @@ test "half a guess can't be named, but three subjects are enough to walk him aro
   expect tab.is_disabled("Name it")
   tab.click("Walk him around it")
   expect ending(tab) == ["The long way round"] and tab.count(css(".reply")) == 0
+  expect tab.has_text(css(".epilogue"), "You know where it lies")
 }
 
 test "keeping silent with no guess is warm or cold by his trust" {
