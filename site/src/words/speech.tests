@@ -40,7 +40,7 @@ test "a tie's sentence names its two subjects and no others" {
   for other in Subject.all.filter(it => Int(it.kind) < Int(owner.kind)) {
     sentence = words(:tie(Tie { owner, other }))
     expect mentioned(sentence) == [other, owner]
-    expect not sentence.has('%')
+    expect not sentence.has('%') and sentence_count(sentence) == 1
   }
 }
 
