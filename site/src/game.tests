@@ -31,6 +31,15 @@ test "looking at a friend's bog doesn't erase your own walk" {
   expect gauges(tab) == ["4", "14"]
 }
 
+test "leaving a friend's bog for a new one doesn't erase your own walk" {
+  tab = open_bog()
+  raise(tab, ["curlews"])
+  tab.visit("/?bog=8")
+  tab.click("New bog")
+  tab.visit("/?bog=7")
+  expect gauges(tab) == ["4", "14"]
+}
+
 test "an ending can't be taken back by a reload, and is only counted once" {
   set_time_limit(2m)
   tab = open_bog()
