@@ -1,19 +1,22 @@
 // The state of the page: the walk that's under way, your guess, and what you're looking at.
 import router
 import storage
-import ./rules/bog { Bog, BogNumber, Spot, bog_count }
+import ./rules/bog { BogNumber, Spot, bog_count }
 import ./rules/chains { shortest_chain }
 import ./rules/diary { Diary }
 import ./rules/ending { Choice, Ending, Guess }
 import ./rules/reckoning
+import ./rules/shelf { Shelf }
 import ./rules/subjects { Subject, Trouble }
 import ./rules/walk { Reach, Walk }
 import ./sound
 
-live saved = storage.slot<Diary?>("walk", none)
+// The first release kept just one walk, under this key.
+live lone_walk = storage.slot<Diary?>("walk", none)
+live shelf = storage.slot("walks", Shelf(@lone_walk.value))
 live endings = storage.slot("endings", List<Ending>())
 
-var first_diary = opening_diary(@saved.value)
+var first_diary = opening_diary(@shelf.value)
 pub var walk = @first_diary.replay()
 pub var guess = @first_diary.guess
 
@@ -48,11 +51,9 @@ fn ties_shown(walk: Walk, subject: Subject, is_under: Bool) -> List<Subject> {
   reckoning.heard_with(walk, subject)
 }
 
-// The saved walk goes on, unless the address asks for a different bog.
-fn opening_diary(saved: Diary?) -> Diary {
-  asked = bog_in_address()
-  if saved is some(diary) and (asked is none or asked == diary.bog) { return diary }
-  Diary { bog: asked else (1 + Random.below(bog_count)) }
+// Unless the address asks for a bog, you go on with the last walk that you moved in.
+fn opening_diary(shelf: Shelf) -> Diary {
+  shelf.diary(bog_in_address() else shelf.latest() else (1 + Random.below(bog_count)))
 }
 
 fn bog_in_address() -> BogNumber? { BogNumber.of(try (try router.query("bog")).to_int()) }
@@ -64,7 +65,10 @@ task show_bog_in_address {
   router.replace("?bog={@walk.bog.number}")
 }
 
-fn save() { @saved.set(Diary.about(@walk, @guess)) }
+fn save() {
+  diary = Diary.about(@walk, @guess)
+  @shelf.change(it => it.keep(diary))
+}
 
 pub fn step(to: Spot) {
   if not @walk.step(to) {
@@ -113,16 +117,23 @@ pub fn look_under(is_under: Bool) {
   @refusal = none
 }
 
-pub fn begin(number: BogNumber) {
-  @walk = Walk(Bog.numbered(number))
-  @guess = Guess {}
+fn open(diary: Diary) {
+  @walk = diary.replay()
+  @guess = diary.guess
   @refusal = none
   @is_under = false
   @pointed_at = none
+}
+
+pub fn begin_again() {
+  open(Diary { bog: @walk.bog.number })
   save()
 }
 
-// Counts on by less than a full turn of the bogs, so that it's never the same one.
 pub fn begin_another() {
-  begin((@walk.bog.number + Random.below(bog_count - 1)) % bog_count + 1)
+  left = @walk.bog.number
+  @shelf.change(it => it.forget(left))
+
+  // This counts on by less than a full turn of the bogs, so that it's never the same one.
+  open(@shelf.value.diary((left + Random.below(bog_count - 1)) % bog_count + 1))
 }

@@ -40,6 +40,20 @@ test "leaving a friend's bog for a new one doesn't erase your own walk" {
   expect gauges(tab) == ["4", "14"]
 }
 
+test "with no bog in the address, you go on with the last walk that you moved in" {
+  tab = open_bog()
+  raise(tab, ["curlews"])
+  tab.visit("/?bog=4321")
+  tab.click("Notebook")
+  playing.suspect(tab, ["Aunt Peg"])
+  tab.visit("/?bog=8")
+  tab.visit("/")
+  expect tab.address() == "/?bog=4321"
+  tab.click("New bog")
+  tab.visit("/")
+  expect tab.address() == "/?bog=7" and gauges(tab) == ["4", "14"]
+}
+
 test "an ending can't be taken back by a reload, and is only counted once" {
   set_time_limit(2m)
   tab = open_bog()
@@ -57,7 +71,9 @@ test "an ending can't be taken back by a reload, and is only counted once" {
 
 test "saved text that can't be read gives a fresh walk" {
   tab = open_bog()
-  tab.store(:local, "walk", each("moss", `{"bog": 7, "steps": [99]}`))
+  key = each("walk", "walks")
+  diary = `{"bog": 7, "steps": [99]}`
+  tab.store(:local, key, each("moss", diary, `{"diaries": [` + diary + "]}"))
   tab.reload()
   expect gauges(tab) == ["2", "15"]
 }
@@ -85,6 +101,19 @@ test "a walk that an earlier release saved comes back as it was" {
     == ["firm", "firm", "3 links", "firm", "firm", "1 link", "firm", "firm", "firm"]
   expect tab.has_text(css(".reply"), "I was handed a letter at the forge, to bring to Big Col.")
   expect tab.texts(css(".found")) == ["Bog 4321. You've found 2 of the 6 endings."]
+}
+
+test "the first release's walk outlasts a move in another bog, and stays gone once it's given up" {
+  tab = open_bog()
+  tab.store(:local, "walk", `{"bog":4321,"steps":[0,1]}`)
+  tab.reload()
+  raise(tab, ["curlews"])
+  tab.visit("/?bog=4321")
+  expect gauges(tab) == ["6", "13"]
+  tab.click("New bog")
+  tab.click("Give it up")
+  tab.visit("/?bog=4321")
+  expect gauges(tab) == ["2", "15"]
 }
 
 // The page runs as JavaScript, and the test that holds every bog to its history doesn't.

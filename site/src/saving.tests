@@ -1,12 +1,21 @@
 // Plays at random in several bogs, and compares what the page keeps with a plain record of it.
+import random
 import test_tabs { BrowserTab, css }
 import ./playing { gauges, open_bog, raise, suspect }
 
 with test_tabs
 
-type Link = Int where 7 <= it <= 9
-type Act = follow(Link) | step | mark | finish | walk_again | new_bog
-type Acts = List<Act> where it.size <= 8
+type Act = follow(bog: Int) | step | mark | finish | walk_again | new_bog
+
+const kinds: List<Act> = [:follow(7), :follow(8), :step, :mark, :finish, :walk_again, :new_bog]
+
+// Every kind of act twice, in any order. These come from a seed, and aren't a test's parameter,
+// since 200 sessions in Chromium take five minutes.
+fn shuffled_acts(seed: Int) -> List<Act> {
+  var acts = kinds + kinds, rng = random.new(seed)
+  rng.shuffle(edit acts)
+  acts
+}
 
 data Progress { steps: Int = 0, has_mark: Bool = false, is_over: Bool = false }
 
@@ -55,11 +64,11 @@ fn perform(tab: BrowserTab, act: Act, edit progress: Progress) {
   }
 }
 
-test "each bog's walk is kept until you leave it, whatever you do in other bogs" (acts: Acts) {
+test "each bog's walk is kept until you leave it, whatever you do in other bogs" {
   set_time_limit(5m)
   tab = open_bog()
   var kept = Map<Text, Progress>()
-  for act in [Act.step] + acts {
+  for act in [Act.step] + shuffled_acts(each(0..6)) {
     perform(tab, act, edit kept.get_or_insert(tab.address(), Progress {}))
     expect shown(tab) == (kept.get(tab.address()) else Progress {})
   }

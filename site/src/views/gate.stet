@@ -62,7 +62,7 @@ pub view Onward() {
       <button class="primary look" on.click={game.look_under(not game.is_under)}>
         if game.is_under { "Come back up" } else { "Look under the bog" }
       </button>
-      <button on.click={game.begin(game.walk.bog.number)}>"Walk it again"</button>
+      <button on.click={game.begin_again()}>"Walk it again"</button>
       <button on.click={game.begin_another()}>"Another bog"</button>
     </footer>
   } else if game.walk.is_at_gate() {
