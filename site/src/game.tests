@@ -69,6 +69,19 @@ test "an ending can't be taken back by a reload, and is only counted once" {
   }
 }
 
+test "a tab that was left open can't undo the steps and the ending made in another" {
+  set_time_limit(2m)
+  earlier = open_bog()
+  raise(earlier, kind_way[..1])
+  later = open_bog()
+  raise(later, kind_way[1..])
+  later.click("Go to the gate")
+  later.click("Walk him around it")
+  raise(earlier, ["the mill"])
+  later.reload()
+  expect gauges(later) == ["10", "9"] and later.texts(css(".farewell h2")) == ["Good company"]
+}
+
 test "saved text that can't be read gives a fresh walk" {
   tab = open_bog()
   key = each("walk", "walks")
