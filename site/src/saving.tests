@@ -1,7 +1,8 @@
-// Plays at random in several bogs, and compares what the page keeps with a plain record of it.
+// Plays at random in several bogs and tabs, and compares what the page keeps with a plain record of
+// it.
 import random
 import test_tabs { BrowserTab, css }
-import ./playing { gauges, open_bog, raise, suspect }
+import ./playing { gauges, kind_way, open_bog, raise, suspect }
 
 with test_tabs
 
@@ -64,17 +65,49 @@ fn perform(tab: BrowserTab, act: Act, edit progress: Progress) {
   }
 }
 
-test "each bog's walk is kept until you leave it, whatever you do in other bogs" {
-  set_time_limit(5m)
-  tab = open_bog()
+// The tabs take turns. After each act, all of them have to show their bog's walk as it now stands.
+fn play(tabs: [BrowserTab], acts: [Act]) {
   var kept = Map<Text, Progress>()
-  for act in [Act.step] + shuffled_acts(each(0..6)) {
-    perform(tab, act, edit kept.get_or_insert(tab.address(), Progress {}))
-    expect shown(tab) == (kept.get(tab.address()) else Progress {})
+  for turn, act in acts {
+    player = tabs[turn % tabs.size]
+    perform(player, act, edit kept.get_or_insert(player.address(), Progress {}))
+    for tab in tabs {
+      expect shown(tab) == (kept.get(tab.address()) else Progress {})
+    }
   }
 
   for address, progress in kept {
-    tab.visit(address)
-    expect shown(tab) == progress
+    tabs[0].visit(address)
+    expect shown(tabs[0]) == progress
   }
+}
+
+test "each bog's walk is kept until you leave it, whatever you do in other bogs" {
+  set_time_limit(5m)
+  play([open_bog()], [Act.step] + shuffled_acts(each(0..6)))
+}
+
+test "two tabs share each bog's walk, and neither undoes what the other has done" {
+  set_time_limit(5m)
+  play([open_bog(), open_bog()], [Act.step, :step] + shuffled_acts(each(6..9)))
+}
+
+// A page that's frozen, or waiting behind the Back button, doesn't hear of what's saved meanwhile.
+test "no kind of act undoes a walk that the tab hasn't heard of" {
+  set_time_limit(5m)
+  act = each(Act.step, :mark, :finish, :walk_again, :new_bog)
+  tab = open_bog()
+  var progress = Progress {}
+  if act == :walk_again { perform(tab, :finish, edit progress) }
+  if act == :finish {
+    raise(tab, kind_way)
+    tab.click("Go to the gate")
+  }
+
+  tab.store(:local, "walks", `{"diaries":[{"bog":7,"steps":[1,2,3]}]}`, is_heard: false)
+  if act == :finish { tab.click("Walk him around it") } else { perform(tab, act, edit progress) }
+
+  expect shown(tab) == Progress { steps: 3 }
+  tab.visit("/?bog=7")
+  expect shown(tab) == Progress { steps: 3 }
 }
