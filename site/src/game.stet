@@ -13,7 +13,7 @@ import ./sound
 
 // The first release kept just one walk, under this key.
 live lone_walk = storage.slot<Diary?>("walk", none)
-live shelf = storage.slot("walks", Shelf(@lone_walk.value))
+live shelf = storage.slot("walks", Shelf(@lone_walk.value), on.outside_change: catch_up())
 live endings = storage.slot("endings", List<Ending>())
 
 var first_diary = opening_diary(@shelf.value)
@@ -65,12 +65,30 @@ task show_bog_in_address {
   router.replace("?bog={@walk.bog.number}")
 }
 
+fn shown_diary() -> Diary { Diary.about(@walk, @guess) }
+
 fn save() {
-  diary = Diary.about(@walk, @guess)
+  diary = shown_diary()
   @shelf.change(it => it.keep(diary))
 }
 
+// Another tab may have gone on with this walk.
+fn catch_up() {
+  diary = @shelf.value.diary(@walk.bog.number)
+  if diary != shown_diary() { open(diary) }
+}
+
+// A page that was frozen has missed what was saved meanwhile. So every move begins with this, and
+// is dropped if it was meant for a walk that has since changed.
+fn had_to_catch_up() -> Bool {
+  seen = shown_diary()
+  @shelf.read_again()
+  catch_up()
+  shown_diary() != seen
+}
+
 pub fn step(to: Spot) {
+  if had_to_catch_up() { return }
   if not @walk.step(to) {
     @refusal = @walk.reach(to)
     return
@@ -84,11 +102,13 @@ pub fn step(to: Spot) {
 pub fn point_at(subject: Subject?) { @pointed_at = subject }
 
 pub fn suspect(subject: Subject) {
+  if had_to_catch_up() { return }
   @guess.toggle(subject)
   save()
 }
 
 pub fn suspect_trouble(trouble: Trouble) {
+  if had_to_catch_up() { return }
   @guess.trouble = if @guess.trouble == trouble { none } else { trouble }
   save()
 }
@@ -105,6 +125,7 @@ pub fn name_it() { finish(:name_it(@guess.whole() else return)) }
 pub fn walk_around() { finish(:walk_around(@guess)) }
 
 fn finish(choice: Choice) {
+  if had_to_catch_up() { return }
   @is_choosing = false
   if not @walk.finish(choice) { return }
   save()
@@ -121,16 +142,19 @@ fn open(diary: Diary) {
   @walk = diary.replay()
   @guess = diary.guess
   @refusal = none
+  @is_choosing = false
   @is_under = false
   @pointed_at = none
 }
 
 pub fn begin_again() {
+  if had_to_catch_up() { return }
   open(Diary { bog: @walk.bog.number })
   save()
 }
 
 pub fn begin_another() {
+  if had_to_catch_up() { return }
   left = @walk.bog.number
   @shelf.change(it => it.forget(left))
 

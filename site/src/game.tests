@@ -98,6 +98,18 @@ test "the walk goes on when nothing can be saved" {
   expect gauges(tab) == ["5", "13"]
 }
 
+test "a walk isn't set back to its last save when there's no more room, and is saved once there is" {
+  tab = open_bog()
+  raise(tab, ["curlews"])
+  tab.set_storage_full(true)
+  raise(tab, ["the mill", "Big Col"])
+  expect gauges(tab) == ["7", "12"]
+  tab.set_storage_full(false)
+  raise(tab, ["the electric"])
+  tab.reload()
+  expect gauges(tab) == ["9", "11"]
+}
+
 // This text is as the first release saved it. In bog 4321 he hid Big Col's letter at the forge, in
 // the flood.
 test "a walk that an earlier release saved comes back as it was" {
