@@ -1,4 +1,5 @@
-import test_tabs { css }
+import random
+import test_tabs { BoundingBox, BrowserTab, css }
 import ../playing { open_bog, raise }
 
 with test_tabs
@@ -11,4 +12,37 @@ test "on a phone, the mark for the firm ground underfoot doesn't sit on the labe
   mark = tab.bounding_box(css(".underfoot .mark"))
   label = tab.bounding_box(css(".tussock[aria-label='your father'] .tag"))
   expect mark.y + mark.height < label.y - 5.0
+}
+
+// Takes ten steps at random, in a different bog at each size of window, and looks after each one.
+fn wander(look: fn(BrowserTab)) {
+  (width, height) = each((320, 568), (375, 667), (390, 844), (844, 390), (768, 1024), (1360, 820))
+  tab = open_bog()
+  tab.resize(width, height)
+  tab.visit("/?bog={width}")
+  tab.set_frame_rate(4)
+  var rng = random.new(width)
+  for _ in 0..10 {
+    open = tab.texts(css(".tussock.open .name"))
+    raise(tab, [open[rng.below(open.size)]])
+    look(tab)
+  }
+}
+
+// The label that a mark is in, or else the first one beneath its middle.
+fn seat_of(mark: BoundingBox, labels: [BoundingBox]) -> BoundingBox? {
+  (x, y) = (mark.x + mark.width / 2.0, mark.y + mark.height / 2.0)
+  beneath = labels.filter(it => it.x < x < it.x + it.width and y < it.y + it.height)
+  beneath.min_by(it => it.y.to_int_clamped(0))
+}
+
+test "at any size, each mark is in its own label or sits on top of it" {
+  set_time_limit(3m)
+  wander(tab => {
+    labels = tab.bounding_boxes(css(".tussock .tag"))
+    owners = tab.bounding_boxes(css(".tussock .tag:has(> b)"))
+    for at, mark in tab.bounding_boxes(css(".tussock .tag > b")) {
+      expect seat_of(mark, labels) == owners[at] and mark.overlaps(owners[at])
+    }
+  })
 }
