@@ -372,7 +372,6 @@ dialog.help > p { margin-top: 0.8rem; }
 @container (max-width: 760px) {
   .tag { padding-inline: 0.35em; line-height: 1.05; }
   .tag > b { position: absolute; right: -0.4em; bottom: calc(100% - 0.15em); line-height: 1.25; }
-  .underfoot .tag > b { top: calc(100% - 0.15em); bottom: auto; }
 }
 
 /* Things fade in and move only for those who haven't asked for less motion. */
