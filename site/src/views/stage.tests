@@ -46,3 +46,16 @@ test "at any size, each mark is in its own label or sits on top of it" {
     }
   })
 }
+
+// The dance hall is two rows off, and Nan Tully, who is part of the event, is in front of it.
+test "on a phone, touching a far label doesn't step onto the tussock in front of it" {
+  tab = open_bog()
+  tab.resize(375, 667)
+  raise(tab, ["Big Col", "the electric", "Aunt Peg"])
+  label = tab.bounding_box(css(".tussock[aria-label='the dance hall'] .tag"))
+  tab.point_at(css(".stage"), label.x + 0.4 * label.width, label.y + label.height - 4.0)
+  tab.pointer_down()
+  tab.pointer_up()
+  expect tab.texts(css(".underfoot .name")) == ["Aunt Peg"]
+  expect tab.has_text(css(".refusal"), "too far")
+}
