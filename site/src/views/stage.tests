@@ -59,3 +59,20 @@ test "on a phone, touching a far label doesn't step onto the tussock in front of
   expect tab.texts(css(".underfoot .name")) == ["Aunt Peg"]
   expect tab.has_text(css(".refusal"), "too far")
 }
+
+test "at any size, the foot of each label belongs to its own tussock" {
+  set_time_limit(5m)
+  wander(tab => {
+    // A label hangs down toward the row in front, so a wrong step comes from an open one there.
+    open = tab.bounding_boxes(css(".tussock.open"))
+    names = tab.texts(css(".tussock .name"))
+    for at, label in tab.bounding_boxes(css(".tussock .tag")) {
+      if not open.any(button => button.overlaps(label)) { continue }
+      tussock = ".tussock[aria-label='{names[at]}']"
+      for share in [0.3, 0.7] {
+        tab.point_at(css("{tussock} .tag"), share * label.width, label.height - 5.0)
+        expect tab.count(css("{tussock}:hover")) == 1
+      }
+    }
+  })
+}
