@@ -49,15 +49,16 @@ body { margin: 0; background: var(--peat); }
   line-height: 1.3;
 }
 
-/* The stage. A tussock's button covers its mound, and its tag hangs in front. */
+/* The stage. A tussock's button covers its mound, and its tag hangs in front. Every tag has to lie
+   above every button, so a tussock is placed by margins, and has no translate or z-index. */
 button.tussock, button.gate {
   position: absolute;
   display: block;
   width: 17.5cqw;
   height: 8cqh;
   min-height: 0;
+  margin: -3.6cqh 0 0 -8.75cqw;
   padding: 0;
-  translate: -50% -45%;
   background: none;
   outline: none;
   cursor: default;
@@ -65,6 +66,7 @@ button.tussock, button.gate {
 
 .tag {
   position: absolute;
+  z-index: 1;
   top: 60%;
   left: 50%;
   translate: -50% 0;
@@ -86,11 +88,12 @@ button.tussock, button.gate {
   transition: background-color 0.3s, color 0.3s, scale 0.15s;
 }
 
-button.gate { width: 10cqw; translate: -50% -100%; }
+button.gate { width: 10cqw; margin: -8cqh 0 0 -5cqw; }
 .gate .tag { top: 0; }
-button.tussock.open, button.gate.open { z-index: 1; cursor: pointer; }
+button.tussock.open, button.gate.open { cursor: pointer; }
 
 .open .tag {
+  z-index: 2;
   background: var(--cream);
   color: var(--peat);
   box-shadow: 0 2px 10px rgb(0 0 0 / 0.45);
@@ -105,7 +108,7 @@ button.tussock.open, button.gate.open { z-index: 1; cursor: pointer; }
 .over .tag { opacity: 0.3; transition: opacity 1.2s; }
 .over .tied .tag, .over :hover > .tag, .under .tag { opacity: 1; }
 
-.under button.tussock { translate: -50% -35%; }
+.under button.tussock { margin-top: -2.8cqh; }
 .under .tag { top: 48%; background: #140f0b; }
 
 .legend {
