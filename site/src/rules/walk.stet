@@ -1,4 +1,4 @@
-// One crossing of a bog: the steps taken, what was said at each, and the trust between you.
+// One crossing of a bog: the moves made, what was said at each, and the trust between you.
 import ./bog { Bog, Spot, are_neighbors, last_row, row }
 import ./ending { Choice, Parting, follows_from }
 import ./history { Ground, History, Tie }
@@ -8,9 +8,14 @@ import ./talk { Statement, Trust, has_clue, is_about, is_tie, is_true, most_trus
 // The light lasts for this many steps.
 pub const daylight = 15
 pub const first_trust = 2
+pub const most_follow_ups = 3
 
-// What passed between you on one tussock.
+pub type Move = step | follow_up
+
+// What passed between you in one move. `spot` is where you stood, and `ground` is the subject's, so
+// in a follow-up they belong to different tussocks.
 pub data Exchange {
+  move: Move,
   spot: Spot,
   subject: Subject,
   ground: Ground,
@@ -52,10 +57,10 @@ spec fn is_faithful(history: History, exchange: Exchange) -> Bool {
 }
 
 // These are the figures that the help gives.
-spec fn trust_after_raising(ground: Ground, was_raised: Bool, trust: Trust) -> Int {
+spec fn trust_after_raising(ground: Ground, is_first_step: Bool, trust: Trust) -> Int {
   match ground {
-    :firm => if was_raised { trust } else { min(trust + 2, 10) }
-    :faint => if was_raised { trust } else { min(trust + 1, 10) }
+    :firm => if is_first_step { min(trust + 2, 10) } else { trust }
+    :faint => if is_first_step { min(trust + 1, 10) } else { trust }
     :tender => trust
     :sore => max(trust - 1, 0)
     :raw => max(trust - 3, 0)
@@ -69,10 +74,12 @@ pub type Walk {
   pub readonly parting: Parting?,
 }
   claim every exchange in @exchanges { is_faithful(@bog.history, exchange) }
-  claim every exchange in @exchanges { exchange.subject == @bog.layout[exchange.spot] }
+  claim every exchange in @exchanges {
+    exchange.move == :follow_up or exchange.subject == @bog.layout[exchange.spot]
+  }
   claim if @parting?.reply is some(reply) { may_say(@bog.history, reply, @trust) }
 
-  // His trust starts at 2, and changes only on a step.
+  // His trust starts at 2, and changes only with a move.
   claim (@exchanges.first()?.trust_before else @trust) == 2
   claim every i in 1..@exchanges.size {
     @exchanges[i].trust_before == @exchanges[i - 1].trust_after
@@ -81,8 +88,10 @@ pub type Walk {
 
   // There's always light enough left to reach the far side.
   claim if @exchanges.last() is some(last) {
-    last_row - row(last.spot) <= daylight - @exchanges.size
+    last_row - row(last.spot) <= daylight - @exchanges.count(it => it.move != :follow_up)
   }
+
+  claim @exchanges.count(it => it.move == :follow_up) <= 3
 
 pub fn Walk.new(take bog: Bog) -> Walk {
   claim identical(result.bog, bog) and result.exchanges.is_empty() and result.parting is none
@@ -93,12 +102,20 @@ pub fn Walk.new(take bog: Bog) -> Walk {
 // The tussock that you're on, which is none on the near bank.
 pub fn Walk.spot(self) -> Spot? { @exchanges.last()?.spot }
 
-pub fn Walk.light(self) -> Int { daylight - @exchanges.size }
+pub fn Walk.light(self) -> Int { daylight - @exchanges.count(it => it.move != :follow_up) }
+
+pub fn Walk.follow_ups_left(self) -> Int {
+  most_follow_ups - @exchanges.count(it => it.move == :follow_up)
+}
 
 pub fn Walk.is_at_gate(self) -> Bool { @spot() is some(spot) and row(spot) == last_row }
 
 pub fn Walk.has_raised(self, subject: Subject) -> Bool {
   @exchanges.any(exchange => exchange.subject == subject)
+}
+
+fn Walk.has_stepped_on(self, subject: Subject) -> Bool {
+  @exchanges.any(exchange => exchange.move == :step and exchange.subject == subject)
 }
 
 // The ties that he has mentioned, each of them once.
@@ -160,8 +177,8 @@ pub proof fn is_never_stranded(walk: Walk) {
   claim any to: Spot { walk.reach(to) == :open }
 }
 
-// Going over old ground earns nothing, but a sore subject hurts every time.
-pub table trust_change(ground: Ground, is_new: Bool) -> Int {
+// Only your first step onto a tussock earns anything, but a sore subject hurts every time.
+pub table trust_change(ground: Ground, is_first_step: Bool) -> Int {
   :firm  | true => 2
   :faint | true => 1
   :sore  | _    => -1
@@ -177,6 +194,7 @@ pub fn Walk.step(edit self, to: Spot) -> Bool {
   claim if result {
     @exchanges.last() is some(last)
       and @exchanges == old @exchanges + [last]
+      and last.move == :step
       and last.spot == to
       and last.subject == @bog.layout[to]
       and last.trust_before == old @trust
@@ -186,8 +204,8 @@ pub fn Walk.step(edit self, to: Spot) -> Bool {
 
   claim if result {
     spec subject = @bog.layout[to]
-    spec was_raised = any earlier in old @exchanges { earlier.subject == subject }
-    @trust == trust_after_raising(@bog.history.ground(subject), was_raised, old @trust)
+    spec is_first = not (any it in old @exchanges { it.move == :step and it.subject == subject })
+    @trust == trust_after_raising(@bog.history.ground(subject), is_first, old @trust)
   }
 
   // Once you've chosen, he says no more.
@@ -197,21 +215,59 @@ pub fn Walk.step(edit self, to: Spot) -> Bool {
   claim @trust >= old @trust or @bog.history.ground(@bog.layout[to]) is :raw | :sore
 
   if @reach(to) != :open { return false }
-  subject = @bog.layout[to]
+  exchange = @raising(:step, to, @bog.layout[to])
+  @exchanges.push(exchange)
+  @trust = exchange.trust_after
+  true
+}
+
+// What would pass between you if you raised this subject now, standing at `spot`.
+fn Walk.raising(self, move: Move, spot: Spot, subject: Subject) -> Exchange {
   ground = @bog.history.ground(subject)
-  trust_after = (@trust + trust_change(ground, not @has_raised(subject))).clamp(0, most_trust)
-  exchange = Exchange {
-    spot: to,
+  change = trust_change(ground, move == :step and not @has_stepped_on(subject))
+  Exchange {
+    move,
+    spot,
     subject,
     ground,
     answer: talk.answer(@bog.history, subject, @heard_ties()),
     confidence: talk.confidence(@bog.history, subject, @trust),
     trust_before: @trust,
-    trust_after,
+    trust_after: (@trust + change).clamp(0, most_trust),
+  }
+}
+
+// The subjects that you may ask after now.
+pub fn Walk.follow_ups(self) -> List<Subject> {
+  if @parting is not none or @follow_ups_left() == 0 { return [] }
+  latest = @exchanges.last() else return []
+  if latest.move != :step { return [] }
+  latest.mentions().filter(subject => not @has_raised(subject))
+}
+
+// Asks after a subject from where you stand. Returns false if it isn't on offer.
+pub fn Walk.follow_up(edit self, subject: Subject) -> Bool {
+  claim result == (old self).follow_ups().has(subject)
+  claim identical(@bog, old @bog) and identical(@parting, old @parting)
+  claim if not result { identical(self, old self) }
+  claim if result {
+    @exchanges.last() is some(last)
+      and @exchanges == old @exchanges + [last]
+      and last.move == :follow_up
+      and last.subject == subject
+      and last.answer == talk.answer(@bog.history, subject, (old self).heard_ties())
+      and last.trust_before == old @trust
+      and @trust == trust_after_raising(@bog.history.ground(subject), false, old @trust)
   }
 
+  // It leaves you where you were, takes no light, and never earns any trust.
+  claim @spot() == (old self).spot() and @light() == (old self).light() and @trust <= old @trust
+
+  spot = @spot() else return false
+  if not @follow_ups().has(subject) { return false }
+  exchange = @raising(:follow_up, spot, subject)
   @exchanges.push(exchange)
-  @trust = trust_after
+  @trust = exchange.trust_after
   true
 }
 
