@@ -9,11 +9,13 @@ import ./talk { Statement, Trust, has_clue, is_about, is_tie, is_true, most_trus
 pub const daylight = 15
 pub const first_trust = 2
 pub const most_follow_ups = 3
+pub const silence_trust = 2
 
-pub type Move = step | follow_up
+pub type Move = step | follow_up | silence
 
 // What passed between you in one move. `spot` is where you stood, and `ground` is the subject's, so
-// in a follow-up they belong to different tussocks.
+// in a follow-up they belong to different tussocks. A silence has the subject underfoot, and no
+// answer.
 pub data Exchange {
   move: Move,
   spot: Spot,
@@ -46,11 +48,29 @@ spec fn is_trusted_at(ground: Ground, trust: Trust) -> Bool {
 
 spec fn is_faithful(history: History, exchange: Exchange) -> Bool {
   exchange.ground == history.ground(exchange.subject)
-    and exchange.answer.size == (exchange.ground.links else 5)
+    and (if exchange.confidence is some(fact) { is_about(exchange.subject, fact) })
+    and if exchange.move == :silence {
+      is_faithful_silence(history, exchange)
+    } else {
+      is_faithful_answer(history, exchange)
+    }
+}
+
+// In a silence he goes by the trust that it leaves him with.
+spec fn is_faithful_silence(history: History, exchange: Exchange) -> Bool {
+  exchange.answer.is_empty()
+    and exchange.ground is :raw | :sore | :tender
+    and if exchange.confidence is some(fact) {
+      may_say(history, fact, exchange.trust_after)
+        and is_trusted_at(exchange.ground, exchange.trust_after)
+    }
+}
+
+spec fn is_faithful_answer(history: History, exchange: Exchange) -> Bool {
+  exchange.answer.size == (exchange.ground.links else 5)
     and (every statement in exchange.answer { may_say(history, statement, 0) })
     and (if exchange.confidence is some(fact) { may_say(history, fact, exchange.trust_before) })
     and (every statement in exchange.answer { is_about(exchange.subject, statement) })
-    and (if exchange.confidence is some(fact) { is_about(exchange.subject, fact) })
     and has_clue(history, exchange.subject, exchange.answer)
     and exchange.answer.count(is_tie) == (if exchange.ground == :raw { 0 } else { 2 })
     and (exchange.confidence is not none) == is_trusted_at(exchange.ground, exchange.trust_before)
@@ -108,6 +128,9 @@ pub fn Walk.follow_ups_left(self) -> Int {
   most_follow_ups - @exchanges.count(it => it.move == :follow_up)
 }
 
+// The latest exchange in which you raised a subject, by a step or a follow-up.
+pub fn Walk.last_raised(self) -> Exchange? { @exchanges.last_where(it => it.move != :silence) }
+
 pub fn Walk.is_at_gate(self) -> Bool { @spot() is some(spot) and row(spot) == last_row }
 
 pub fn Walk.has_raised(self, subject: Subject) -> Bool {
@@ -147,7 +170,7 @@ pub fn Walk.heard_ties(self) -> List<Tie> {
 // The page spells out a clue under each answer, and this is what it says: two subjects came up,
 // and both are firm, or one of them is a link nearer. If none came up, you're on part of the event.
 pub proof fn each_clue_is_true(walk: Walk, exchange: Exchange) {
-  require walk.exchanges.has(exchange)
+  require walk.exchanges.has(exchange) and exchange.move != :silence
 
   spec history = walk.bog.history
   spec others = exchange.mentions()
@@ -240,7 +263,7 @@ fn Walk.raising(self, move: Move, spot: Spot, subject: Subject) -> Exchange {
 // The subjects that you may ask after now.
 pub fn Walk.follow_ups(self) -> List<Subject> {
   if @parting is not none or @follow_ups_left() == 0 { return [] }
-  latest = @exchanges.last() else return []
+  latest = @last_raised() else return []
   if latest.move != :step { return [] }
   latest.mentions().filter(subject => not @has_raised(subject))
 }
@@ -268,6 +291,54 @@ pub fn Walk.follow_up(edit self, subject: Subject) -> Bool {
   exchange = @raising(:follow_up, spot, subject)
   @exchanges.push(exchange)
   @trust = exchange.trust_after
+  true
+}
+
+pub fn Walk.can_keep_silence(self) -> Bool {
+  spot = @spot() else return false
+  @parting is none
+    and @bog.history.ground(@bog.layout[spot]) is :raw | :sore | :tender
+    and not @exchanges.any(it => it.move == :silence and it.spot == spot)
+    and last_row - row(spot) < @light()
+}
+
+// Stands by him, and says nothing. Returns false if that isn't on offer.
+pub fn Walk.keep_silence(edit self) -> Bool {
+  claim result == (old self).can_keep_silence()
+  claim identical(@bog, old @bog) and identical(@parting, old @parting)
+  claim if not result { identical(self, old self) }
+  claim @spot() == (old self).spot() and @follow_ups_left() == (old self).follow_ups_left()
+  claim if result {
+    @trust == min(old @trust + 2, 10) and @light() == (old self).light() - 1
+  }
+
+  claim if result {
+    @exchanges.last() is some(last)
+      and @exchanges == old @exchanges + [last]
+      and last.move == :silence
+      and (last.confidence is not none)
+        == (is_trusted_at(last.ground, @trust)
+          and (every it in old @exchanges { it.subject != last.subject or it.confidence is none }))
+  }
+
+  spot = @spot() else return false
+  if not @can_keep_silence() { return false }
+  subject = @bog.layout[spot]
+  trust_after = min(@trust + silence_trust, most_trust)
+  has_told = @exchanges.any(it => it.subject == subject and it.confidence is not none)
+  exchange = Exchange {
+    move: :silence,
+    spot,
+    subject,
+    ground: @bog.history.ground(subject),
+    answer: [],
+    confidence: if has_told { none } else { talk.confidence(@bog.history, subject, trust_after) },
+    trust_before: @trust,
+    trust_after,
+  }
+
+  @exchanges.push(exchange)
+  @trust = trust_after
   true
 }
 

@@ -89,3 +89,49 @@ test "there are three follow-ups in a walk, and none after the ending" {
   expect walk.follow_ups() == [:turf]
   expect walk.finish(:walk_around(Guess {})) and not walk.follow_up(:turf)
 }
+
+test "a silence is offered at 1, 2 and 3 links, and once on each tussock" {
+  ways: List<List<Spot>> = [[], [0], [1], [2], [3], [4]]
+  expect ways.map(way => walked(way).can_keep_silence()) == [false, false, false, true, true, true]
+  var walk = walked([2])
+  expect walk.keep_silence() and not walk.keep_silence()
+  expect walk.step(3) and walk.keep_silence()
+  expect walk.step(2) and not walk.keep_silence()
+  expect (walk.spot(), walk.light(), walk.follow_ups_left()) == (some(2), 10, 3)
+}
+
+test "in a silence he confides by the trust that it leaves, and only what he hasn't yet" {
+  cases: List<(List<Spot>, Trust, Statement?)> = [
+    ([2], 4, :denial(:money)),
+    ([3], 3, none),
+    ([0, 1, 2], 7, none),
+    ([1, 2, 3], 4, none),
+    ([2, 1, 0, 1, 2, 3], 6, none),
+  ]
+
+  for (way, trust, fact) in cases {
+    var walk = walked(way)
+    expect walk.keep_silence()
+    expect (walk.trust, walk.exchanges[way.size].confidence) == (trust, fact)
+  }
+}
+
+test "a fact that he gave in a follow-up isn't given again in a silence" {
+  var walk = walked([0, 1, 2])
+  expect walk.follow_up(:boats) and walk.step(3) and walk.keep_silence() and walk.trust == 5
+  expect walk.exchanges[3..].map(it => it.confidence is not none) == [true, false, false]
+}
+
+test "a silence goes by the tussock underfoot, before or after a follow-up" {
+  var before = walked([2]), after = walked([2])
+  expect before.keep_silence() and before.follow_up(:mother)
+  expect after.follow_up(:mother) and after.keep_silence() and after.follow_ups().is_empty()
+  expect before.exchanges[1] == after.exchanges[2]
+}
+
+test "a silence isn't offered if the light would then fall short of the last row" {
+  var walk = walked([2, 1, 2, 1, 2, 1, 2, 1, 2])
+  expect walk.keep_silence() and walk.light() == 5
+  expect (walk.reach(1), walk.reach(6)) == (:too_late, :open)
+  expect not walked([1, 2, 1, 2, 1, 2, 1, 2, 1, 2]).can_keep_silence()
+}
