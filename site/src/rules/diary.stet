@@ -3,15 +3,23 @@
 import json { Json }
 import ./bog { Bog, BogNumber, Spot }
 import ./ending { Choice, Guess }
-import ./walk { Walk }
+import ./subjects { Subject }
+import ./walk { Exchange, Walk }
 
 pub type Decision = undecided | named_it | walked_around
 
 Decision is Json
 
+// A move that leaves you on the same tussock, with the number of steps that came before it. These
+// are kept apart from the steps, so that a release which knows only steps can still read those.
+pub type Aside = follow_up(after: Int, subject: Subject) | silence(after: Int)
+
+Aside is Json
+
 pub data Diary {
   bog: BogNumber,
   steps: List<Spot> = [],
+  asides: List<Aside> = [],
   guess: Guess = Guess {},
   decision: Decision = :undecided,
 }
@@ -25,18 +33,50 @@ pub fn Diary.about(walk: Walk, guess: Guess) -> Diary {
     none => :undecided
   }
 
-  Diary { bog: walk.bog.number, steps: walk.exchanges.map(it => it.spot), guess, decision }
+  var diary = Diary { bog: walk.bog.number, guess, decision }
+  for exchange in walk.exchanges {
+    match exchange.move {
+      :step => diary.steps.push(exchange.spot)
+      :follow_up => diary.asides.push(:follow_up(diary.steps.size, exchange.subject))
+      :silence => diary.asides.push(:silence(diary.steps.size))
+    }
+  }
+
+  diary
+}
+
+spec fn steps_of(walk: Walk) -> [Spot] {
+  walk.exchanges.filter(it => it.move == :step).map(it => it.spot)
+}
+
+spec fn is_record_of(aside: Aside, exchange: Exchange) -> Bool {
+  match aside {
+    :follow_up(_, subject) => exchange.move == :follow_up and exchange.subject == subject
+    :silence(_) => exchange.move == :silence
+  }
 }
 
 // Goes as far as the rules allow.
 pub fn Diary.replay(self) -> Walk {
   claim result.bog.number == @bog
-  claim result.exchanges.size <= @steps.size
-  claim every i, exchange in result.exchanges { exchange.spot == @steps[i] }
+  claim steps_of(result).size <= @steps.size
+  claim every i, spot in steps_of(result) { spot == @steps[i] }
+  claim every exchange in result.exchanges {
+    exchange.move == :step or (any aside in @asides { is_record_of(aside, exchange) })
+  }
 
   var walk = Walk(Bog.numbered(@bog))
-  for spot in @steps {
+  for earlier, spot in @steps {
     if not walk.step(spot) { return walk }
+    for aside in @asides {
+      is_allowed = match aside {
+        :follow_up(after, subject) if after == earlier + 1 => walk.follow_up(subject)
+        :silence(after) if after == earlier + 1 => walk.keep_silence()
+        else => continue
+      }
+
+      if not is_allowed { return walk }
+    }
   }
 
   if @choice() is some(choice) { _ = walk.finish(choice) }
