@@ -163,16 +163,17 @@ button.tussock.open, button.gate.open { cursor: pointer; }
 
 .gauges {
   display: grid;
-  grid-template-columns: 1fr 1fr;
-  gap: 0.35rem 1.2rem;
+  grid-template-columns: 1fr auto auto;
+  gap: 0.35rem 0.9rem;
   padding: 0.3rem 1.4rem;
 }
 
 .openness { grid-column: 1 / -1; font-style: italic; }
 .gauge { --lit: #a5dc8f; }
 .gauge + .gauge { --lit: var(--lamp); }
+.gauge:nth-child(3) { --lit: var(--cream); }
 .gauge p { display: flex; justify-content: space-between; color: var(--faded); font-size: 0.9rem; }
-.gauge b { color: var(--cream); }
+.gauge b { min-width: 1.4em; color: var(--cream); text-align: right; }
 .pips { display: flex; gap: 2px; margin-top: 0.2rem; }
 
 .pips i {
@@ -226,6 +227,31 @@ button.tussock.open, button.gate.open { cursor: pointer; }
 .tally { display: flex; align-items: center; gap: 0.7rem; color: var(--faded); font-size: 0.9rem; }
 
 .clue, .hint { color: var(--faded); font-size: 0.9rem; }
+
+/* A silence keeps its own column, so that a second press never lands on another move. */
+.asides {
+  display: grid;
+  grid-template-columns: 1fr 1fr 4.4rem;
+  gap: 0.4rem;
+  padding: 0.6rem 1.4rem;
+  border-top: 1px solid #332e23;
+}
+
+.asides button {
+  height: auto;
+  min-height: 44px;
+  padding: 0.1rem 0.4rem;
+  border: 1px solid #5a4f38;
+  background: #26211a;
+  color: var(--lamp);
+  font-size: 0.88rem;
+  font-weight: 400;
+  line-height: 1.15;
+  white-space: normal;
+}
+
+.asides button:hover { border-color: var(--lamp); }
+.asides .silence { grid-column: 3; }
 
 /* The notebook. */
 .guess { display: grid; gap: 0.7rem; margin-block: 0.7rem; }
@@ -365,6 +391,7 @@ dialog.help > p { margin-top: 0.8rem; }
   .openness { display: none; }
   .panel [role=tablist] { padding-inline: 0.9rem; }
   .conversation, .notebook, .onward { padding: 0.5rem 0.9rem; }
+  .asides { padding: 0.3rem 0.9rem; }
   .exchange { gap: 0.15rem; margin-top: 0.7rem; padding-top: 0.7rem; }
   .him { font-size: 1rem; }
   .onward .look { flex-basis: auto; }

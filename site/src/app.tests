@@ -22,7 +22,7 @@ test "each step shows its links, its answer and what it did to his trust" {
   expect tab.texts(css(".him"))[2]
     == "“We drew ten loads of turf a year to the chapel. We never got the turf home, the autumn of the big wind.”"
   expect gauges(tab) == ["1", "10"]
-  expect tab.count(css(".pips .lit")) == 11
+  expect tab.count(css(".pips .lit")) == 1 + 10 + 3
   expect tab.texts(css(".stage .mark")) == ["3 links", "firm", "4 links", "2 links", "1 link"]
 }
 

@@ -99,6 +99,19 @@ pub fn step(to: Spot) {
   if @walk.exchanges.last() is some(last) { sound.step(last.ground, to) }
 }
 
+pub fn follow_up(subject: Subject) {
+  if had_to_catch_up() or not @walk.follow_up(subject) { return }
+  @refusal = none
+  save()
+  if @walk.exchanges.last() is some(last) { sound.step(last.ground, @walk.bog.spot_of(subject)) }
+}
+
+pub fn keep_silence() {
+  if had_to_catch_up() or not @walk.keep_silence() { return }
+  @refusal = none
+  save()
+}
+
 pub fn point_at(subject: Subject?) { @pointed_at = subject }
 
 pub fn suspect(subject: Subject) {

@@ -1,5 +1,5 @@
 import test_tabs { css }
-import ./playing { gauges, kind_way, open_bog, raise }
+import ./playing { follow_ups_left, gauges, kind_way, offers, open_bog, raise }
 import ./rules/bog { Bog }
 
 with test_tabs
@@ -126,6 +126,16 @@ test "a walk that an earlier release saved comes back as it was" {
     == ["firm", "firm", "3 links", "firm", "firm", "1 link", "firm", "firm", "firm"]
   expect tab.has_text(css(".reply"), "I was handed a letter at the forge, to bring to Big Col.")
   expect tab.texts(css(".found")) == ["Bog 4321. You've found 2 of the 6 endings."]
+}
+
+test "a walk that was saved before there were follow-ups or silences opens with both on offer" {
+  tab = open_bog()
+  diary = `{"bog":7,"steps":[1,5],"guess":{},"decision":"undecided"}`
+  (key, text) = each(("walk", Text(diary)), ("walks", `{"diaries":[` + diary + "]}"))
+  tab.store(:local, key, text)
+  tab.reload()
+  expect gauges(tab) == ["3", "13"] and follow_ups_left(tab) == "3"
+  expect offers(tab) == ["Ask after the chapel", "Ask after the big wind", "Say nothing"]
 }
 
 test "the first release's walk outlasts a move in another bog, and stays gone once it's given up" {

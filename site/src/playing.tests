@@ -27,7 +27,17 @@ pub fn raise(tab: BrowserTab, subjects: [Str]) {
 }
 
 // His trust, and the steps of light.
-pub fn gauges(tab: BrowserTab) -> List<Text> { tab.texts(css(".gauge b")) }
+pub fn gauges(tab: BrowserTab) -> List<Text> { tab.texts(css(".gauge b"))[..2] }
+
+pub fn follow_ups_left(tab: BrowserTab) -> Text { tab.texts(css(".gauge b"))[2] }
+
+// The follow-ups and the silence that are on offer.
+pub fn offers(tab: BrowserTab) -> List<Text> { tab.texts(css(".asides button")) }
+
+// The mark on a subject's label in the bog, if it has one.
+pub fn mark_on(tab: BrowserTab, subject: Str) -> Text? {
+  tab.texts(css(".tussock[aria-label='{subject}'] b")).first()
+}
 
 pub fn suspect(tab: BrowserTab, labels: [Str]) {
   for label in labels { tab.click(css(".guess button", showing: label)) }

@@ -1,6 +1,6 @@
 // Everything that has been said on the walk.
 import ../game
-import ../rules/walk { Exchange, daylight }
+import ../rules/walk { Exchange, daylight, most_follow_ups }
 import ../rules/talk { most_trust }
 import ../words/narration
 import ../words/small_talk
@@ -10,6 +10,7 @@ import ./marks { Mark }
 
 pub view Conversation() {
   <div
+    id="talk"
     class="conversation"
     role="log"
     aria-label="The talk"
@@ -35,9 +36,14 @@ pub view Conversation() {
 
 view Said(exchange: Exchange) {
   <article class="exchange {exchange.ground.name}">
-    <p class="you">"“{small_talk.question(exchange.subject)}”"</p>
-    <p class="gesture">"{narration.underfoot(exchange.ground)} {narration.gesture(exchange)}"</p>
-    <p class="him">"“{exchange.answer.map(speech.words).join(" ")}”"</p>
+    if exchange.move == :silence {
+      <p class="you">"You say nothing."</p>
+      <p class="gesture">{narration.silence(exchange.ground)}</p>
+    } else {
+      <p class="you">"“{small_talk.question(exchange.subject)}”"</p>
+      <p class="gesture">"{narration.tremor(exchange)} {narration.gesture(exchange)}"</p>
+      <p class="him">"“{exchange.answer.map(speech.words).join(" ")}”"</p>
+    }
     if exchange.confidence is some(fact) {
       <p class="confidence"><small>"Then, unasked:"</small><q>{speech.words(fact)}</q></p>
     }
@@ -45,14 +51,47 @@ view Said(exchange: Exchange) {
       <Mark ground={exchange.ground}/>
       <span>{narration.trust_change(exchange)}</span>
     </p>
-    <p class="clue">{narration.clue(exchange)}</p>
+    if exchange.move != :silence { <p class="clue">{narration.clue(exchange)}</p> }
   </article>
+}
+
+// The moves that leave you on the same tussock. A button goes once it's pressed, so it hands the
+// focus to the talk.
+pub view Asides() {
+  live subjects = game.walk.follow_ups()
+
+  if not @subjects.is_empty() or game.walk.can_keep_silence() {
+    <div class="asides" role="group" aria-label="Without taking a step">
+      for subject in @subjects {
+        <button
+          on.click={
+            Window.focus("talk")
+            game.follow_up(subject)
+          }
+        >
+          "Ask after {subject.label}"
+        </button>
+      }
+      if game.walk.can_keep_silence() {
+        <button
+          class="silence"
+          on.click={
+            Window.focus("talk")
+            game.keep_silence()
+          }
+        >
+          "Say nothing"
+        </button>
+      }
+    </div>
+  }
 }
 
 pub view Gauges() {
   <div class="gauges">
     <Gauge name="Trust" amount={game.walk.trust} most={most_trust}/>
     <Gauge name="Steps of light" amount={game.walk.light()} most={daylight}/>
+    <Gauge name="Follow-ups" amount={game.walk.follow_ups_left()} most={most_follow_ups}/>
     if not game.is_over {
       <p class="hint openness">{narration.openness(game.walk.trust)}</p>
     }

@@ -2,7 +2,7 @@
 import widgets/dialog
 import ../rules/history { Ground }
 import ../rules/talk { trust_needed }
-import ../rules/walk { daylight, trust_change }
+import ../rules/walk { daylight, most_follow_ups, silence_trust, trust_change }
 import ./marks { Mark }
 
 pub view Help(on.close) {
@@ -26,6 +26,18 @@ pub view Help(on.close) {
       "He never lies. From 2 to 4 links he mentions two, and at least one of them is a link nearer. "
       "Whatever he mentions on firm ground is firm too. A dashed mark shows how many links a "
       "subject might be, and pointing at a tussock shows what he has tied it to."
+    </p>
+    <p class="following-up">
+      <strong>"Follow up. "</strong>
+      "After a step, you may ask after one of the two subjects in his answer, if you haven't "
+      "raised it yet. You have {most_follow_ups} follow-ups, and they take no light. He answers as "
+      "if you'd stepped there. It costs the same trust, but earns none until you do step there."
+    </p>
+    <p class="saying-nothing">
+      <strong>"Say nothing. "</strong>
+      "Once on each tussock at 1, 2 or 3 links, you may keep a silence, if you can spare a step of "
+      "light. His trust rises by {silence_trust}, and if that's enough, he tells you what he was "
+      "holding back there."
     </p>
     <p>
       <strong>"At the gate, "</strong>

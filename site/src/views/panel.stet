@@ -1,7 +1,7 @@
 // The panel beside the bog, which holds the talk and the notebook.
 import widgets/tabs
 import ../game
-import ./conversation { Conversation, Gauges }
+import ./conversation { Asides, Conversation, Gauges }
 import ./gate { Onward }
 import ./notebook { Notebook }
 import ./toolbar { Toolbar }
@@ -40,6 +40,7 @@ pub view Panel() {
         :notebook => <Notebook/>
       }
     </tabs.Panel>
+    <Asides/>
     <Onward/>
   </aside>
 }

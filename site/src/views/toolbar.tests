@@ -15,6 +15,8 @@ test "the help gives the figures that the walk goes by" {
     "Trust −3, every time. With a trust of 7, he admits to part of it.",
   ]
 
+  expect tab.has_text(css(".following-up"), "You have 3 follow-ups, and they take no light.")
+  expect tab.has_text(css(".saying-nothing"), "His trust rises by 2,")
   tab.click("Close")
   expect tab.count(css("dialog")) == 0
 }
@@ -35,6 +37,9 @@ test "the sound begins off, and the walk goes on with it on" {
   tab.click("Turn the sound on")
   raise(tab, ["curlews", "the comet"])
   expect gauges(tab) == ["1", "13"]
+  raise(tab, ["cutting turf"])
+  tab.click("Ask after the big wind")
+  expect tab.count(css(".him")) == 4
   tab.click("Turn the sound off")
   expect tab.is_visible("Turn the sound on")
 }

@@ -26,12 +26,34 @@ pub fn lead(exchange: Exchange) -> Text {
   "From {exchange.subject.label}: {exchange.mentions().map(it => Text(it.label)).join(" or ")}."
 }
 
-pub table underfoot(ground: Ground) -> Str {
+// What the ground does as you raise a subject.
+pub fn tremor(exchange: Exchange) -> Str {
+  if exchange.move == :follow_up { yonder(exchange.ground) } else { underfoot(exchange.ground) }
+}
+
+table underfoot(ground: Ground) -> Str {
   :raw    => "The whole bog heaves."
   :sore   => "The ground shudders."
   :tender => "The ground quivers."
   :faint  => "The faintest tremor."
   :firm   => "Nothing stirs."
+}
+
+table yonder(ground: Ground) -> Str {
+  :raw    => "That tussock heaves, and the whole bog with it."
+  :sore   => "Over there, the ground shudders."
+  :tender => "Over there, the ground quivers."
+  :faint  => "Over there, the faintest tremor."
+  :firm   => "Over there, nothing stirs."
+}
+
+pub fn silence(ground: Ground) -> Str {
+  match ground {
+    :raw => "You stand by him while the bog heaves. It's a long time before his breath comes easy."
+    :sore => "The two of you wait out the shudder. His grip loosens on the stick."
+    :tender => "You watch the water together until it has nearly stopped quivering."
+    :faint | :firm => panic("no silence is kept on easy ground")
+  }
 }
 
 // What he does as he answers. It goes by the subject, so that it varies from step to step.

@@ -20,13 +20,29 @@ test "each clue names the two subjects that he mentioned, and the distance of th
 }
 
 test "the ground and his manner grow uneasier with each link nearer" {
-  expect inward().map(it => "{distance(it.ground)}: {underfoot(it.ground)} {gesture(it)}") == [
+  expect inward().map(it => "{distance(it.ground)}: {tremor(it)} {gesture(it)}") == [
     "firm: Nothing stirs. His shoulders come down.",
     "4 links: The faintest tremor. He considers it.",
     "3 links: The ground quivers. He takes a moment.",
     "2 links: The ground shudders. He pulls his cap down.",
     "1 link: The whole bog heaves. He stops dead.",
   ]
+}
+
+test "a follow-up's tremor is somewhere else, and grows in the same way" {
+  expect inward().map(it => tremor(Exchange { ..it, move: :follow_up })) == [
+    "Over there, nothing stirs.",
+    "Over there, the faintest tremor.",
+    "Over there, the ground quivers.",
+    "Over there, the ground shudders.",
+    "That tussock heaves, and the whole bog with it.",
+  ]
+}
+
+test "a silence is told by the ground that it's kept on" {
+  expect silence(:tender).contains("quiver")
+  expect silence(:sore).contains("shudder")
+  expect silence(:raw).contains("heave")
 }
 
 test span {
