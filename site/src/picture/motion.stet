@@ -15,7 +15,9 @@ pub type Motion {
   from: Point,
   to: Point,
   since_step: F64,
-  steps: Int,
+  // How many subjects you've raised, and how long ago you raised the last.
+  raised: Int,
+  since_raised: F64,
   pub readonly dusk: F64,
   pub readonly warmth: F64,
   // How far the view has sunk under the bog, from 0 to 1.
@@ -29,8 +31,9 @@ pub fn Motion.at_rest(walk: Walk, is_under: Bool = false) -> Motion {
     from: here,
     to: here,
     since_step: 60.0,
-    steps: walk.exchanges.size,
-    dusk: if walk.parting is none { F64(walk.exchanges.size) / F64(daylight) } else { 1.0 },
+    raised: walk.exchanges.count(it => it.move != :silence),
+    since_raised: 60.0,
+    dusk: if walk.parting is none { F64(daylight - walk.light()) / F64(daylight) } else { 1.0 },
     warmth: F64(walk.trust) / F64(most_trust),
     descent: if is_under { 1.0 } else { 0.0 },
   }
@@ -43,7 +46,7 @@ fn destination(walk: Walk) -> Point {
 
 pub fn Motion.advance(edit self, walk: Walk, seconds: F64, is_under: Bool = false) {
   goal = Motion.at_rest(walk, is_under)
-  if goal.steps < @steps {
+  if goal.raised < @raised {
     self = goal
     return
   }
@@ -55,8 +58,10 @@ pub fn Motion.advance(edit self, walk: Walk, seconds: F64, is_under: Bool = fals
     @since_step = 0.0
   }
 
-  @steps = goal.steps
+  if goal.raised > @raised { @since_raised = 0.0 }
+  @raised = goal.raised
   @since_step += seconds
+  @since_raised += seconds
   catch_up = 1.0 - (-1.8 * seconds).exp()
   @dusk = between(@dusk, goal.dusk, catch_up)
   @warmth = between(@warmth, goal.warmth, catch_up)
@@ -68,9 +73,10 @@ pub fn Motion.hop(self, lag: F64 = 0.0) -> F64 { ramp(@since_step - lag, 0.0, ho
 
 pub fn Motion.place(self, lag: F64 = 0.0) -> Point { @from.toward(@to, @hop(lag)) }
 
-// How much is left of the jolt of landing, from 1 down to 0.
+// How much is left of the jolt of raising a subject, from 1 down to 0. It comes as you land, or as
+// long after a follow-up.
 pub fn Motion.jolt(self) -> F64 {
-  if @since_step < hop_time { 0.0 } else { 1.0 - ramp(@since_step, hop_time, quake_time) }
+  if @since_raised < hop_time { 0.0 } else { 1.0 - ramp(@since_raised, hop_time, quake_time) }
 }
 
 // How far a tussock swings, as a share of its radius. It's in proportion to the tremor, and never

@@ -20,3 +20,21 @@ test "a step that interrupts a hop carries on from the same place, and arrives" 
   motion.advance(walk, hop_time)
   expect motion.place().x.is_near(places.tussock(1).x, 0.0001) and motion.jolt() == 1.0
 }
+
+test "a follow-up jolts the bog and spends no light, a silence does the opposite, and neither hops" {
+  var walk = Walk(small_bog())
+  expect walk.step(2)
+  var motion = Motion.at_rest(walk)
+  (place, dusk) = (motion.place(), motion.dusk)
+
+  expect walk.follow_up(:mother)
+  motion.advance(walk, hop_time)
+  expect motion.jolt() == 1.0 and motion.dusk == dusk
+  expect motion.place() == place and motion.hop() == 1.0
+
+  motion.advance(walk, quake_time)
+  expect walk.keep_silence()
+  motion.advance(walk, hop_time)
+  expect motion.jolt() == 0.0 and motion.dusk > dusk
+  expect motion.place() == place and motion.hop() == 1.0
+}

@@ -33,8 +33,8 @@ pub fn paint(brush: Brush, walk: Walk, motion: Motion, in_view: Subject?) {
 fn paint_bog(brush: Brush, walk: Walk, motion: Motion, in_view: Subject?) {
   claim every spot: Spot { paint_tremor(spot: spot) called }
 
-  underfoot = if standing_on(walk) is some(spot) { felt(walk, spot) } else { none }
-  quake = F64(underfoot?.tremor else 0) * motion.jolt()
+  shaken = if jolted(walk) is some(spot) { felt(walk, spot) } else { none }
+  quake = F64(shaken?.tremor else 0) * motion.jolt()
   brush.pen.translate(0, quake * 0.9 * (brush.time * 31.0).sin())
 
   sky.paint(brush)
@@ -62,6 +62,11 @@ fn standing_on(walk: Walk) -> Spot? {
   if walk.parting is none { walk.spot() } else { none }
 }
 
+// The tussock whose subject you raised last, which after a follow-up isn't the one that you're on.
+fn jolted(walk: Walk) -> Spot? {
+  if walk.parting is none { walk.bog.spot_of(try walk.last_raised()?.subject) } else { none }
+}
+
 // Once he has told the story, nothing trembles any more.
 fn is_at_peace(walk: Walk) -> Bool { walk.parting?.ending is some(:told) }
 
@@ -70,7 +75,7 @@ fn radius(brush: Brush, spot: Spot) -> F64 {
 }
 
 fn jolt(walk: Walk, motion: Motion, spot: Spot) -> F64 {
-  if standing_on(walk) == spot { motion.jolt() } else { 0.0 }
+  if jolted(walk) == spot { motion.jolt() } else { 0.0 }
 }
 
 // How far to one side a tussock is at this instant, in pixels.

@@ -1,4 +1,4 @@
-// The rings in the water round a tussock that you've stood on: one for each degree of its tremor.
+// The rings in the water round a tussock that you've felt: one for each degree of its tremor.
 import browser
 import ../rules/history { Ground }
 import ./brush { Brush, Point }

@@ -39,6 +39,24 @@ test "the water shows one more ring for each link nearer, and none until you've 
   expect subjects.map(subject => rings(tab, subject)) == [1, 0, 2, 3, 4]
 }
 
+test "a tussock that you ask after gets its rings and keeps them, and you stay where you were" {
+  set_time_limit(2m)
+  tab = open_bog()
+  tab.set_reduced_motion(each(false, true))
+  raise(tab, ["curlews", "cutting turf"])
+  wait(4s)
+  expect rings(tab, "the chapel") == 0
+  tab.click("Ask after the chapel")
+  wait(4s)
+  expect rings(tab, "the chapel") == 4
+  expect has_raincoat(tab, "cutting turf") and not has_raincoat(tab, "the chapel")
+  raise(tab, ["the forge"])
+  tab.reload()
+  tab.set_frame_rate(4)
+  wait(1s)
+  expect rings(tab, "the chapel") == 4
+}
+
 test "you're painted on the tussock that you stepped to" {
   tab = open_bog()
   tab.click("curlews")
@@ -98,9 +116,9 @@ test "a soft tussock goes on quivering in proportion to its tremor, and a firm o
   for tremor, seen in edges { expect (F64(spread(seen)) - 0.85 * F64(tremor)).abs() < 1.0 }
 }
 
-// How many pixels the top of the house's red door moves, just after you land on this subject.
-fn heave(tab: BrowserTab, subject: Str) -> Int {
-  raise(tab, [subject])
+// How many pixels the top of the house's red door moves, just after you press this.
+fn heave(tab: BrowserTab, button: Str) -> Int {
+  tab.click(button)
   wait(500ms)
   var tops = List<Int>()
   for _ in 0..4 {
@@ -117,6 +135,38 @@ test "the whole bog heaves as you land, and harder nearer the event" {
   tab = open_bog()
   (faint, firm, raw) = (heave(tab, "the mill"), heave(tab, "curlews"), heave(tab, "the comet"))
   expect firm == 0 and 0 < faint and 2 * faint < raw
+}
+
+test "the bog heaves for a follow-up by that subject's tremor, and not at all for a silence" {
+  set_time_limit(3m)
+  tab = open_bog()
+  raise(tab, ["the mill", "curlews"])
+  firm = heave(tab, "Ask after Big Col")
+  raise(tab, ["the forge"])
+  wait(4s)
+  silence = heave(tab, "Say nothing")
+  raise(tab, ["cutting turf"])
+  wait(4s)
+  expect firm == 0 and silence == 0 and heave(tab, "Ask after the chapel") > 2
+}
+
+// Counts the places in the open water beside a tussock that a wave of this color is crossing.
+fn waves(tab: BrowserTab, subject: Str) -> Int {
+  (x, y) = center(tab, subject)
+  water =
+    List.filled_by(150, out => tab.color_at(css("canvas"), x + 5.0, y + 40.0 + F64(out) / 2.0))
+  water.count(color => color.r > 150 and color.r > color.g + 40)
+}
+
+test "after a follow-up, the waves spread from the tussock that you asked after" {
+  set_time_limit(2m)
+  tab = open_bog()
+  raise(tab, ["curlews", "cutting turf"])
+  wait(4s)
+  expect waves(tab, "the chapel") == 0
+  tab.click("Ask after the chapel")
+  wait(1s)
+  expect waves(tab, "the chapel") > 0
 }
 
 // A sample of the colors in the sky, the water, and the tussocks that you've stood on.
