@@ -30,6 +30,7 @@ var pointed_at: Subject? = none
 
 pub live is_over = @walk.parting is not none
 pub live endings_found = @endings.value.size
+pub live chart = reckoning.chart(@walk)
 pub live leads = reckoning.leads(@walk)
 pub live confided = reckoning.confided(@walk)
 pub live denied = reckoning.denied(@walk)

@@ -1,8 +1,9 @@
 // Whether the bogs make a fair game. These tests play them.
 import ./bog { Bog, Spot, all_spots, bog_count, row }
+import ./deduction { Chart }
 import ./ending { Guess }
 import ./history { Ground }
-import ./reckoning { felt, heard_with, possible_grounds }
+import ./reckoning { chart, felt, heard_with }
 import ./subjects { Kind, Subject, of_kind }
 import ./talk
 import ./walk { Walk }
@@ -10,34 +11,35 @@ import ./walk { Walk }
 fn open_spots(walk: Walk) -> List<Spot> { all_spots.filter(spot => walk.reach(spot) == :open) }
 
 // How many of the subjects at two links have pointed at this one, if it could be at one link.
-fn suspicion(walk: Walk, subject: Subject) -> Int {
+fn suspicion(walk: Walk, known: Chart, subject: Subject) -> Int {
   if felt(walk, subject) == Ground.raw { return 100 }
-  if not possible_grounds(walk, subject).has(:raw) { return -1 }
+  if not known.is_suspect(subject) { return -1 }
   pointers = heard_with(walk, subject).filter(other => felt(walk, other) == Ground.sore)
-  pointers.sum(pointer => if is_only_lead(walk, pointer) { 10 } else { 1 })
+  pointers.sum(pointer => if is_only_lead(walk, known, pointer) { 10 } else { 1 })
 }
 
-fn is_only_lead(walk: Walk, from: Subject) -> Bool {
-  heard_with(walk, from).count(other => possible_grounds(walk, other).has(:raw)) == 1
+fn is_only_lead(walk: Walk, known: Chart, from: Subject) -> Bool {
+  heard_with(walk, from).count(other => known.is_suspect(other)) == 1
 }
 
 fn best_guess(walk: Walk) -> Guess {
+  known = chart(walk)
   Guess {
-    person: of_kind(:person).max_by(it => suspicion(walk, it)),
-    place: of_kind(:place).max_by(it => suspicion(walk, it)),
-    time: of_kind(:time).max_by(it => suspicion(walk, it)),
+    person: of_kind(:person).max_by(it => suspicion(walk, known, it)),
+    place: of_kind(:place).max_by(it => suspicion(walk, known, it)),
+    time: of_kind(:time).max_by(it => suspicion(walk, known, it)),
   }
 }
 
 // A careful walker looks for clues early, and for firm ground when trust or light is short.
-fn appeal(walk: Walk, spot: Spot) -> Int {
+fn appeal(walk: Walk, known: Chart, spot: Spot) -> Int {
   subject = walk.bog.layout[spot]
-  grounds = possible_grounds(walk, subject)
+  grounds = known.grounds(subject)
   if walk.has_raised(subject) {
     return if grounds[0] is :raw | :sore { -9 } else { -1 }
   }
 
-  if suspicion(walk, subject) >= 10 { return -5 }
+  if suspicion(walk, known, subject) >= 10 { return -5 }
   needs_trust = walk.trust < 5 or walk.light() < 5
   if grounds == [:firm] {
     return if needs_trust { 9 } else { 1 }
@@ -48,9 +50,11 @@ fn appeal(walk: Walk, spot: Spot) -> Int {
 
 fn walk_carefully(number: Int) -> Walk {
   var walk = Walk(Bog.numbered(number))
-  while open_spots(walk).max_by(spot => appeal(walk, spot)) is some(spot) { _ = walk.step(spot) }
-
-  walk
+  loop {
+    known = chart(walk)
+    spot = open_spots(walk).max_by(it => appeal(walk, known, it)) else return walk
+    _ = walk.step(spot)
+  }
 }
 
 fn ends_understood(walk: Walk) -> Bool {

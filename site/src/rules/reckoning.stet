@@ -1,5 +1,6 @@
 // What the notebook works out for you. It goes only by what you've felt and heard.
-import ./history { Ground, Tie, can_be_tied }
+import ./deduction { Chart }
+import ./history { Ground, Tie }
 import ./subjects { Subject, Trouble }
 import ./talk { Statement }
 import ./walk { Exchange, Walk }
@@ -12,21 +13,13 @@ pub fn felt(walk: Walk, subject: Subject) -> Ground? {
   walk.exchanges.first_where(exchange => exchange.subject == subject)?.ground
 }
 
-// The grounds that a subject might have, nearest first, given the tremors at the subjects that he
-// has tied it to.
-pub fn possible_grounds(walk: Walk, subject: Subject) -> List<Ground> {
+pub fn chart(walk: Walk) -> Chart {
   // The notebook never rules out the truth, so what it calls firm is safe to step on.
-  claim result.has(walk.bog.history.ground(subject))
+  claim every subject: Subject {
+    result.grounds(subject).has(walk.bog.history.ground(subject))
+  }
 
-  if felt(walk, subject) is some(ground) { return [ground] }
-  ties = walk.heard_ties().filter(tie => tie.has(subject))
-  prove could_be(walk, subject, walk.bog.history.ground(subject), ties)
-  Ground.all.filter(ground => could_be(walk, subject, ground, ties))
-}
-
-fn could_be(walk: Walk, subject: Subject, ground: Ground, ties: [Tie]) -> Bool {
-  if ground == :raw and subject.kind == :pastime { return false }
-  ties.all(tie => can_be_tied(ground, felt(walk, tie.far_end(subject)) else ground))
+  deduction.chart(walk.exchanges)
 }
 
 // The subjects that he has tied to this one.

@@ -9,12 +9,13 @@ pub view Mark(ground: Ground) {
   <b class="mark {ground.name}">{narration.distance(ground)}</b>
 }
 
-// What you've felt is in ink, and what follows from his talk is in pencil.
+// What you've felt is in ink, and what follows from his talk is in pencil. A subject that might yet
+// be either firm or soft has no mark.
 pub view Known(subject: Subject) {
+  grounds = game.chart.grounds(subject)
   if reckoning.felt(game.walk, subject) is some(ground) {
     <Mark ground={ground}/>
-  } else if not reckoning.heard_with(game.walk, subject).is_empty() {
-    grounds = reckoning.possible_grounds(game.walk, subject)
+  } else if grounds == [:firm] or not grounds.has(:firm) {
     <b class="pencil {grounds[0].name}">{narration.span(grounds)}</b>
   }
 }

@@ -1,5 +1,5 @@
 import test_tabs { css }
-import ../playing { open_bog, raise, suspect }
+import ../playing { mark_on, open_bog, raise, suspect }
 
 with test_tabs
 
@@ -13,8 +13,9 @@ test "each answer's clue is spelled out, and pencilled on the bog" {
     "This is part of it.",
   ]
 
-  // In the bog's order: Big Col, the chapel, the electric, Davy, the wireless and the big wind.
-  expect tab.texts(css(".stage .pencil")) == ["firm", "1–3", "firm", "2–4", "2–4", "1–3"]
+  // In the bog's order: Big Col, the chapel, the electric, Davy, the wireless and the big wind. The
+  // comet is the time at 1 link, so the big wind isn't, and so the chapel is.
+  expect tab.texts(css(".stage .pencil")) == ["firm", "1", "firm", "2–4", "2–4", "2–3"]
 }
 
 test "pointing at a tussock picks out the subjects that he has tied to it" {
@@ -67,4 +68,14 @@ test "the notebook lists each lead from two links once" {
   raise(tab, ["the forge", "cutting turf", "the comet", "cutting turf"])
   tab.click("Notebook")
   expect tab.texts(css(".leads p")) == ["From cutting turf: the chapel or the big wind."]
+}
+
+test "ruling out five people settles the sixth, though he has never mentioned her" {
+  tab = open_bog()
+  raise(tab, ["the dry summer", "the electric"])
+  tab.click("Ask after bees")
+  raise(tab, ["Big Col", "the mill"])
+  expect mark_on(tab, "Nan Tully") is none
+  tab.click("Ask after boats")
+  expect mark_on(tab, "Nan Tully") == "1" and not tab.has_text(css(".conversation"), "Nan")
 }
