@@ -25,7 +25,8 @@ pub view Help(on.close) {
       <strong>"Listen for other subjects. "</strong>
       "He never lies. From 2 to 4 links he mentions two, and at least one of them is a link nearer. "
       "Whatever he mentions on firm ground is firm too. A dashed mark shows how many links a "
-      "subject might be, and pointing at a tussock shows what he has tied it to."
+      "subject might be, and pointing at a tussock shows what he has tied it to. The notebook "
+      "strikes out whatever can't be at 1 link."
     </p>
     <p class="following-up">
       <strong>"Follow up. "</strong>

@@ -44,7 +44,9 @@ view Suspects(kind: Kind, question: Str) {
         disabled={game.is_over}
         on.click={game.suspect(subject)}
       >
-        <span>{subject.label}</span>
+        <span>
+          if game.chart.is_suspect(subject) { {subject.label} } else { <s>{subject.label}</s> }
+        </span>
         <Known subject={subject}/>
       </button>
     }
@@ -58,7 +60,7 @@ pub view Evidence() {
       if game.leads.is_empty() {
         <p class="hint">"None yet. Look for subjects at 2 links."</p>
       }
-      for i, exchange in game.leads key i { <p>{narration.lead(exchange)}</p> }
+      for i, exchange in game.leads key i { <p>{narration.lead(exchange, game.chart)}</p> }
     </section>
     <section class="confided">
       <h3>"What he has let slip"</h3>

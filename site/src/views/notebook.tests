@@ -1,7 +1,12 @@
-import test_tabs { css }
+import test_tabs { BrowserTab, css }
 import ../playing { mark_on, open_bog, raise, suspect }
 
 with test_tabs
+
+// The suspects that are struck out, under the notebook's first, second, third or fourth question.
+fn struck(tab: BrowserTab, question: Int) -> List<Text> {
+  tab.texts(css(".guess fieldset:nth-child({question}) s"))
+}
 
 test "each answer's clue is spelled out, and pencilled on the bog" {
   tab = open_bog()
@@ -43,7 +48,7 @@ test "the notebook lists what he confides once, and strikes out what he denies" 
   raise(tab, ["curlews", "the forge", "curlews", "the forge"])
   tab.click("Notebook")
   expect tab.texts(css(".confided q")) == ["There's a thing I did once, but nothing was burned."]
-  expect tab.texts(css(".guess s")) == ["a fire"]
+  expect struck(tab, 4) == ["a fire"]
 }
 
 test "the notebook shows only what you've felt or can work out" {
@@ -53,7 +58,8 @@ test "the notebook shows only what you've felt or can work out" {
   expect tab.texts(css(".guess button:has(b) span"))
     == ["Cousin Davy", "the chapel", "the forge", "the big wind"]
   expect tab.texts(css(".guess b")) == ["2–4", "1–3", "3 links", "1–3"]
-  expect tab.count(css(".confided q")) == 0 and tab.count(css(".guess s")) == 0
+  expect tab.count(css(".confided q")) == 0
+  expect tab.texts(css(".guess s")) == ["Cousin Davy", "the forge"]
 }
 
 test "a step turns back from the notebook to the talk" {
@@ -65,9 +71,12 @@ test "a step turns back from the notebook to the talk" {
 
 test "the notebook lists each lead from two links once" {
   tab = open_bog()
-  raise(tab, ["the forge", "cutting turf", "the comet", "cutting turf"])
+  raise(tab, ["the forge", "cutting turf"])
   tab.click("Notebook")
   expect tab.texts(css(".leads p")) == ["From cutting turf: the chapel or the big wind."]
+  raise(tab, ["the comet", "cutting turf"])
+  tab.click("Notebook")
+  expect tab.texts(css(".leads p")) == ["From cutting turf: the chapel."]
 }
 
 test "ruling out five people settles the sixth, though he has never mentioned her" {
@@ -78,4 +87,38 @@ test "ruling out five people settles the sixth, though he has never mentioned he
   expect mark_on(tab, "Nan Tully") is none
   tab.click("Ask after boats")
   expect mark_on(tab, "Nan Tully") == "1" and not tab.has_text(css(".conversation"), "Nan")
+}
+
+test "a follow-up that rules out one of a lead's two settles the other, and strikes out its rivals" {
+  tab = open_bog()
+  raise(tab, ["curlews", "cutting turf"])
+  tab.click("Ask after the big wind")
+  expect mark_on(tab, "the chapel") == "1" and mark_on(tab, "the mill") is none
+  tab.click("Notebook")
+  expect tab.texts(css(".guess button:has(.raw)")) == ["the chapel 1"]
+  expect struck(tab, 2) == ["the mill", "the school", "the dance hall", "the station", "the forge"]
+  expect struck(tab, 1) == ["Big Col"] and struck(tab, 3) == ["the big wind", "the electric"]
+  expect tab.texts(css(".leads p")) == ["From cutting turf: the chapel."]
+}
+
+test "steps alone can settle a lead, and the guess is still yours to mark" {
+  tab = open_bog()
+  raise(tab, ["curlews", "cutting turf", "the school"])
+  expect mark_on(tab, "the big wind") == "3" and mark_on(tab, "the chapel") == "1"
+  tab.click("Notebook")
+  expect tab.texts(css(".leads p")) == ["From cutting turf: the chapel."]
+  expect tab.count(css(".guess [aria-pressed=true]")) == 0
+  suspect(tab, ["the mill"])
+  expect tab.texts(css(".guess [aria-pressed=true] s")) == ["the mill"]
+}
+
+test "a follow-up at two links gives a lead, and a silence gives none" {
+  tab = open_bog()
+  raise(tab, ["the forge"])
+  tab.click("Ask after the wireless")
+  raise(tab, ["cutting turf"])
+  tab.click("Say nothing")
+  tab.click("Notebook")
+  expect tab.texts(css(".leads p")).map(lead => Text(lead.cut(':').0))
+    == ["From the wireless", "From cutting turf"]
 }

@@ -1,4 +1,5 @@
 // The page's own words during the walk, as opposed to his.
+import ../rules/deduction { Chart }
 import ../rules/history { Ground }
 import ../rules/talk { Trust, trust_needed }
 import ../rules/walk { Exchange, Reach }
@@ -22,8 +23,10 @@ pub fn clue(exchange: Exchange) -> Text {
   "So {first.label} or {second.label} must be at {(links - 1).with_noun("link", "links")}."
 }
 
-pub fn lead(exchange: Exchange) -> Text {
-  "From {exchange.subject.label}: {exchange.mentions().map(it => Text(it.label)).join(" or ")}."
+// Names whichever of the two subjects might still be at 1 link.
+pub fn lead(exchange: Exchange, chart: Chart) -> Text {
+  suspects = exchange.mentions().filter(subject => chart.is_suspect(subject))
+  "From {exchange.subject.label}: {suspects.map(it => Text(it.label)).join(" or ")}."
 }
 
 // What the ground does as you raise a subject.
