@@ -9,13 +9,23 @@ import ./gate { Farewell }
 import ./marks { Mark }
 
 pub view Conversation() {
+  live is_new = game.walk.exchanges.is_empty()
+
+  task start_at_the_top {
+    run while @is_new
+    restart on game.walk.bog.number
+
+    await next_draw()
+    Window.scroll("talk", 0, 0)
+  }
+
   <div
     id="talk"
     class="conversation"
     role="log"
     aria-label="The talk"
     tabindex="0"
-    follow={if game.is_over { none } else { some(game.walk.exchanges.size) }}
+    follow={if @is_new or game.is_over { none } else { some(game.walk.exchanges.size) }}
   >
     <div class="opening">
       <p>

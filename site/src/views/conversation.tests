@@ -1,4 +1,4 @@
-import test_tabs { BrowserTab, css }
+import test_tabs { BrowserTab, css, wait }
 import ../playing { follow_ups_left, gauges, kind_way, mark_on, offers, open_bog, raise }
 
 with test_tabs
@@ -134,4 +134,34 @@ test "either move turns back from the notebook to the talk" {
   tab.click("Notebook")
   tab.click(each("Ask after the chapel", "Say nothing"))
   expect tab.count(css(".exchange")) == 3 and tab.is_focused(css(".conversation"))
+}
+
+// Whether all of this is within the talk's box, and not scrolled out of it.
+fn is_in_sight(tab: BrowserTab, selector: Str) -> Bool {
+  wait(1s)
+  (part, talk) = (tab.bounding_box(css(selector)), tab.bounding_box(css(".conversation")))
+  talk.y <= part.y and part.y + part.height <= talk.y + talk.height
+}
+
+test "on a phone, a new walk's talk starts at its first sentence, and then follows each move" {
+  set_time_limit(3m)
+  way_in = each("Reload", "New bog", "Walk it again")
+  tab = open_bog()
+  tab.resize(375, 667)
+  if way_in == "Reload" {
+    tab.reload()
+    tab.set_frame_rate(4)
+  } else if way_in == "New bog" {
+    raise(tab, ["curlews"])
+    for button in ["New bog", "Give it up"] { tab.click(button) }
+  } else {
+    raise(tab, kind_way)
+    for button in ["Go to the gate", "Walk him around it", "Walk it again"] { tab.click(button) }
+  }
+
+  expect is_in_sight(tab, ".opening p:first-child")
+  raise(tab, [tab.texts(css(".open .name"))[0]])
+  expect is_in_sight(tab, ".exchange:last-child .clue")
+  tab.click(offers(tab)[0])
+  expect is_in_sight(tab, ".exchange:last-child .clue")
 }
