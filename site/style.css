@@ -364,9 +364,32 @@ dialog.help > p { margin-top: 0.8rem; }
 
 .grounds .mark { text-align: center; }
 
-/* On a phone or an upright tablet, the panel goes under the bog. */
-@media (max-width: 640px), (orientation: portrait) {
+/* On a phone or an upright tablet, everything draws closer together. */
+@media (max-width: 639px), (max-height: 577px), (orientation: portrait) {
   :root { --font-size: 15px; }
+  .panel h1 { font-size: 1.15rem; }
+  dialog.at-gate, dialog.help { padding: 1rem; }
+  .at-gate .choices { gap: 0.8rem; }
+
+  .gauges { padding: 0.5rem 0.9rem 0; }
+  .panel [role=tablist] { padding-inline: 0.9rem; }
+  .conversation, .notebook, .onward { padding: 0.5rem 0.9rem; }
+  .asides { padding: 0.3rem 0.9rem; }
+  .exchange { gap: 0.15rem; margin-top: 0.7rem; padding-top: 0.7rem; }
+  .him { font-size: 1rem; }
+  .onward .look { flex-basis: auto; }
+  .onward button { padding-inline: 0.5rem; }
+}
+
+/* On a phone that's on its side, the whole bog fits the window, so that there's no scrolling. */
+@media (max-height: 577px) and (min-width: 640px) and (orientation: landscape) {
+  .game { grid-template-columns: minmax(0, 1fr) clamp(18.5rem, 40vw, 27rem); min-height: 0; }
+  .panel > header { padding: 0.2rem 0.4rem 0 0.9rem; }
+  .gauges { padding-top: 0; }
+}
+
+/* Otherwise the panel goes under the bog. */
+@media (max-width: 639px), (orientation: portrait) {
   .game { grid-template: minmax(24rem, 60fr) minmax(0, 40fr) / minmax(0, 1fr); min-height: 41rem; }
   .game:has(.over:not(.under)) { grid-template-rows: minmax(0, 40fr) minmax(0, 60fr); }
   .over:not(.under) .tussock { display: none; }
@@ -380,22 +403,9 @@ dialog.help > p { margin-top: 0.8rem; }
     background: linear-gradient(rgb(10 14 26 / 0.75), transparent);
   }
 
-  .panel h1 { font-size: 1.15rem; }
   .panel > header button { color: var(--cream); }
-  dialog.at-gate, dialog.help { padding: 1rem; }
-  .at-gate .choices { gap: 0.8rem; }
   .refusal { top: 2.8rem; }
-  .legend { display: none; }
-
-  .gauges { padding: 0.5rem 0.9rem 0; }
-  .openness { display: none; }
-  .panel [role=tablist] { padding-inline: 0.9rem; }
-  .conversation, .notebook, .onward { padding: 0.5rem 0.9rem; }
-  .asides { padding: 0.3rem 0.9rem; }
-  .exchange { gap: 0.15rem; margin-top: 0.7rem; padding-top: 0.7rem; }
-  .him { font-size: 1rem; }
-  .onward .look { flex-basis: auto; }
-  .onward button { padding-inline: 0.5rem; }
+  .legend, .openness { display: none; }
 }
 
 /* On a narrow stage a mark sits on its tag's shoulder, so that neighbors don't collide. */

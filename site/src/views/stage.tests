@@ -1,6 +1,6 @@
 import random
 import test_tabs { BoundingBox, BrowserTab, css }
-import ../playing { open_bog, raise }
+import ../playing { offers, open_bog, raise }
 
 with test_tabs
 
@@ -75,4 +75,26 @@ test "at any size, the foot of each label belongs to its own tussock" {
       }
     }
   })
+}
+
+// The walkers are painted on the canvas, so they're in view if all of that is.
+fn expect_all_in_view(tab: BrowserTab, width: Int, height: Int) {
+  for box in tab.bounding_boxes(css("canvas, .open, .open .tag, .asides button, .onward button")) {
+    expect box.x >= 0.0 and box.x + box.width <= F64(width)
+    expect box.y >= 0.0 and box.y + box.height <= F64(height)
+  }
+}
+
+test "on a phone, the walkers and every move are in view, at the start and after each move" {
+  set_time_limit(3m)
+  (width, height) = each((844, 390), (667, 375), (375, 667))
+  tab = open_bog()
+  tab.resize(width, height)
+  expect_all_in_view(tab, width, height)
+  for subject in ["the forge", "cutting turf", "the school", "boats", "potatoes", "the station"] {
+    raise(tab, [subject])
+    expect_all_in_view(tab, width, height)
+    if offers(tab).last() is some(move) { tab.click(move) }
+    expect_all_in_view(tab, width, height)
+  }
 }
