@@ -408,6 +408,16 @@ dialog.help > p { margin-top: 0.8rem; }
   .legend, .openness { display: none; }
 }
 
+/* Under a small bog there's no room for two rows of buttons, so the way to the gate goes beside the
+   tabs. */
+@media (max-height: 760px) and (orientation: portrait) {
+  .panel { display: grid; grid-template: auto auto minmax(0, 1fr) / minmax(0, 1fr); }
+  .panel [role=tablist], .onward.last-row { grid-area: 2 / 1; }
+  .onward.last-row { justify-self: end; z-index: 1; padding-block: 0; border: 0; }
+  .last-row .hint { display: none; }
+  .last-row button { height: 2rem; min-height: 0; }
+}
+
 /* On a narrow stage a mark sits on its tag's shoulder, so that neighbors don't collide. */
 @container (max-width: 760px) {
   .tag { padding-inline: 0.35em; line-height: 1.05; }

@@ -165,3 +165,15 @@ test "on a phone, a new walk's talk starts at its first sentence, and then follo
   tab.click(offers(tab)[0])
   expect is_in_sight(tab, ".exchange:last-child .clue")
 }
+
+test "on a phone, the last row's buttons leave room to read his answer" {
+  set_time_limit(2m)
+  tab = open_bog()
+  tab.resize(375, 667)
+  raise(tab, ["the forge", "cutting turf", "the school", "boats", "the wireless", "the station"])
+  expect offers(tab).size == 3 and tab.is_visible("Go to the gate")
+  expect is_in_sight(tab, ".exchange:last-child .him")
+  tab.click("Notebook")
+  tab.click("Go to the gate")
+  expect tab.is_visible("Walk him around it")
+}

@@ -66,7 +66,7 @@ pub view Onward() {
       <button on.click={game.begin_another()}>"Another bog"</button>
     </footer>
   } else if game.walk.is_at_gate() {
-    <footer class="onward">
+    <footer class="onward last-row">
       <p class="hint">
         if game.walk.light() == 0 { "The light has gone." } else { "There's light to linger by." }
       </p>
