@@ -418,10 +418,23 @@ dialog.help > p { margin-top: 0.8rem; }
   .last-row button { height: 2rem; min-height: 0; }
 }
 
-/* On a narrow stage a mark sits on its tag's shoulder, so that neighbors don't collide. */
+/* On a narrow stage a mark sits on its own mound, between the rings, and is cut down to its number.
+   The walkers stand there too, so the tussock underfoot goes without. */
 @container (max-width: 760px) {
   .tag { padding-inline: 0.35em; line-height: 1.05; }
-  .tag > b { position: absolute; right: -0.4em; bottom: calc(100% - 0.15em); line-height: 1.25; }
+
+  .tag > b {
+    position: absolute;
+    bottom: calc(100% - 0.5px);
+    left: 50%;
+    translate: -50% 0;
+    min-width: 1.3em;
+    padding-inline: 0.2em;
+    line-height: 1.15;
+  }
+
+  .tag .unit { font-size: 0; }
+  .underfoot .tag > b { display: none; }
 }
 
 /* Things fade in and move only for those who haven't asked for less motion. */

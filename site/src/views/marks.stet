@@ -6,7 +6,11 @@ import ../rules/subjects { Subject }
 import ../words/narration
 
 pub view Mark(ground: Ground) {
-  <b class="mark {ground.name}">{narration.distance(ground)}</b>
+  (number, unit) = narration.distance(ground).cut(' ')
+  <b class="mark {ground.name}">
+    {number}
+    if unit is some(word) { <span class="unit">" {word}"</span> }
+  </b>
 }
 
 // What you've felt is in ink, and what follows from his talk is in pencil. A subject that might yet

@@ -1,15 +1,19 @@
 import random
 import test_tabs { BoundingBox, BrowserTab, css }
-import ../playing { offers, open_bog, raise }
+import ../picture/places
+import ../playing { mark_on, offers, open_bog, raise }
+import ../rules/bog { Spot, all_spots }
 
 with test_tabs
 
 // Your father is two links from the event, and his tussock is just in front of the winter's.
-test "on a phone, the mark for the firm ground underfoot doesn't sit on the label in front" {
+test "on a phone, the mark underfoot waits until you step away, and isn't on the label in front" {
   tab = open_bog()
   tab.resize(375, 667)
   raise(tab, ["curlews", "cutting turf", "your mother", "boats", "potatoes", "the winter he left"])
-  mark = tab.bounding_box(css(".underfoot .mark"))
+  expect mark_on(tab, "the winter he left") is none
+  raise(tab, ["the flood"])
+  mark = tab.bounding_box(css(".tussock[aria-label='the winter he left'] .mark"))
   label = tab.bounding_box(css(".tussock[aria-label='your father'] .tag"))
   expect mark.y + mark.height < label.y - 5.0
 }
@@ -29,6 +33,8 @@ fn wander(look: fn(BrowserTab)) {
   }
 }
 
+fn is_narrow(tab: BrowserTab) -> Bool { tab.bounding_box(css(".stage")).width <= 760.0 }
+
 // The label that a mark is in, or else the first one beneath its middle.
 fn seat_of(mark: BoundingBox, labels: [BoundingBox]) -> BoundingBox? {
   (x, y) = (mark.x + mark.width / 2.0, mark.y + mark.height / 2.0)
@@ -40,9 +46,57 @@ test "at any size, each mark is in its own label or sits on top of it" {
   set_time_limit(3m)
   wander(tab => {
     labels = tab.bounding_boxes(css(".tussock .tag"))
-    owners = tab.bounding_boxes(css(".tussock .tag:has(> b)"))
+    owners = tab.bounding_boxes(
+      css(if is_narrow(tab) { ".tussock:not(.underfoot) .tag:has(> b)" } else { ".tag:has(> b)" })
+    )
     for at, mark in tab.bounding_boxes(css(".tussock .tag > b")) {
       expect seat_of(mark, labels) == owners[at] and mark.overlaps(owners[at])
+    }
+  })
+}
+
+// A box that's measured from the middle of a tussock, in the units of walkers.stet.
+fn around(
+  stage: BoundingBox,
+  spot: Spot,
+  left: F64,
+  top: F64,
+  right: F64,
+  foot: F64,
+) -> BoundingBox {
+  at = places.tussock(spot)
+  unit = min(stage.width * 1.15, stage.height * 1.1) / 1000.0 * places.scale(at)
+  BoundingBox {
+    x: stage.x + at.x * stage.width + left * unit,
+    y: stage.y + at.y * stage.height + top * unit,
+    width: (right - left) * unit,
+    height: (foot - top) * unit,
+  }
+}
+
+test "on a phone, no mark lies over the walkers or the rings" {
+  set_time_limit(3m)
+  wander(tab => {
+    if not is_narrow(tab) { return }
+    stage = tab.bounding_box(css(".stage"))
+    names = tab.texts(css(".tussock .name"))
+    here = names.find(tab.texts(css(".underfoot .name"))[0]) else panic("you're on a tussock")
+
+    // Their bodies, and then his head.
+    var kept_clear: List<BoundingBox> = [
+      around(stage, here, -49.0, -78.0, 53.0, 5.0),
+      around(stage, here, 2.0, -98.0, 47.0, -78.0),
+    ]
+
+    // A mound is 124 across, and its rings show in the water on each side.
+    ringed = tab.texts(css(".tussock:has(.mark:not(.firm)) .name"))
+    for spot in all_spots.filter(it => ringed.has(names[it])) {
+      kept_clear.push(around(stage, spot, -100.0, -31.0, -62.0, 46.0))
+      kept_clear.push(around(stage, spot, 62.0, -31.0, 100.0, 46.0))
+    }
+
+    for mark in tab.bounding_boxes(css(".tussock .tag > b")) {
+      expect not kept_clear.any(box => box.overlaps(mark))
     }
   })
 }
