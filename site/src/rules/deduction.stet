@@ -14,17 +14,89 @@ pub fn Chart.grounds(self, subject: Subject) -> read List<Ground> { @rows[Int(su
 // Whether the subject might be at 1 link.
 pub fn Chart.is_suspect(self, subject: Subject) -> Bool { @grounds(subject).has(:raw) }
 
+// What you felt and heard in this exchange is so in this history.
+pub spec fn agrees_with(history: History, exchange: Exchange) -> Bool {
+  exchange.ground == history.ground(exchange.subject)
+    and if exchange.mentions() is [first, second] {
+      can_be_tied(history.ground(first), exchange.ground)
+        and can_be_tied(history.ground(second), exchange.ground)
+        and (exchange.ground == :firm
+          or history.ground(first).tremor == exchange.ground.tremor + 1
+          or history.ground(second).tremor == exchange.ground.tremor + 1)
+    }
+}
+
+spec fn allows(chart: Chart, history: History) -> Bool {
+  every subject: Subject { chart.grounds(subject).has(history.ground(subject)) }
+}
+
+spec fn may_be_at(chart: Chart, subject: Subject, links: Int) -> Bool {
+  any ground in chart.grounds(subject) { ground.links == links }
+}
+
+spec fn must_be_at(chart: Chart, subject: Subject, links: Int) -> Bool {
+  every ground in chart.grounds(subject) { ground.links == links }
+}
+
+// When one of the two in "X or Y must be at N" can't be at N, the other is.
+spec fn has_used_clue(chart: Chart, exchange: Exchange) -> Bool {
+  if exchange.ground.links is some(links) and exchange.mentions() is [x, y] {
+    (may_be_at(chart, x, links - 1) or must_be_at(chart, y, links - 1))
+      and (may_be_at(chart, y, links - 1) or must_be_at(chart, x, links - 1))
+  }
+}
+
+// Settling one of a kind at 1 link rules out the rest, and ruling out the rest settles it.
+spec fn has_counted_off(chart: Chart, subject: Subject) -> Bool {
+  is_alone = every other: Subject {
+    other == subject or other.kind != subject.kind or not may_be_at(chart, other, 1)
+  }
+
+  subject.kind == :pastime or must_be_at(chart, subject, 1) == is_alone
+}
+
 // Rules out one ground after another, until nothing more follows.
 pub fn chart(exchanges: [Exchange]) -> Chart {
+  // It leaves room for every history that could have given this talk.
+  claim every history: History {
+    if exchanges.all(it => agrees_with(history, it)) { allows(result, history) }
+  }
+
+  claim every exchange in exchanges { has_used_clue(result, exchange) }
+  claim every subject: Subject { has_counted_off(result, subject) }
+
   var known = Chart { rows: Subject.all.map(_ => Ground.all) }
   loop {
+    invariant every history: History {
+      if exchanges.all(it => agrees_with(history, it)) { allows(known, history) }
+    }
+
     narrower = known.narrowed(exchanges)
-    if narrower == known { return known }
+    if narrower == known {
+      proof nothing_more_follows(known, exchanges)
+      return known
+    }
+
+    prove every history: History {
+      if exchanges.all(it => agrees_with(history, it)) { allows(narrower, history) }
+    } by {
+      narrowing_is_safe(known, exchanges, history)
+    }
+
     known = narrower
   }
 }
 
 fn Chart.narrowed(self, exchanges: [Exchange]) -> Chart {
+  claim every subject: Subject {
+    every ground: Ground {
+      result.grounds(subject).has(ground)
+        == (@grounds(subject).has(ground)
+          and @fits_kind(subject, ground)
+          and exchanges.all(it => @fits_exchange(subject, ground, it)))
+    }
+  }
+
   rows = Subject.all.map(subject => {
     @grounds(subject).filter(ground => {
       @fits_kind(subject, ground) and exchanges.all(it => @fits_exchange(subject, ground, it))
@@ -48,7 +120,7 @@ fn Chart.fits_kind(self, subject: Subject, ground: Ground) -> Bool {
 // The two subjects that he mentions are within a link of the one that you raised, and on soft
 // ground one of them is a link nearer.
 fn Chart.fits_exchange(self, subject: Subject, ground: Ground, exchange: Exchange) -> Bool {
-  if subject == exchange.subject { return ground == exchange.ground }
+  if subject == exchange.subject and ground != exchange.ground { return false }
   [first, second] = exchange.mentions() else return true
   if subject != first and subject != second { return true }
   if not can_be_tied(ground, exchange.ground) { return false }
@@ -56,4 +128,67 @@ fn Chart.fits_exchange(self, subject: Subject, ground: Ground, exchange: Exchang
   nearer = exchange.ground.tremor + 1
   other = if subject == first { second } else { first }
   ground == :firm or ground.tremor == nearer or @grounds(other).any(it => it.tremor == nearer)
+}
+
+proof fn narrowing_is_safe(known: Chart, exchanges: [Exchange], history: History) {
+  claim if exchanges.all(it => agrees_with(history, it)) and allows(known, history) {
+    allows(known.narrowed(exchanges), history)
+  }
+
+  if not exchanges.all(it => agrees_with(history, it)) or not allows(known, history) { return }
+  prove every subject: Subject { known.fits_kind(subject, history.ground(subject)) } by {
+    truth_fits_kind(known, history, subject)
+  }
+
+  prove every subject: Subject {
+    every it in exchanges { known.fits_exchange(subject, history.ground(subject), it) }
+  } by {
+    truth_fits_exchange(known, history, subject, it)
+  }
+}
+
+proof fn truth_fits_kind(known: Chart, history: History, subject: Subject) {
+  require allows(known, history)
+  claim known.fits_kind(subject, history.ground(subject))
+
+  prove known.is_suspect(history.event.person)
+  prove known.is_suspect(history.event.place)
+  prove known.is_suspect(history.event.time)
+}
+
+proof fn truth_fits_exchange(known: Chart, history: History, subject: Subject, exchange: Exchange) {
+  require allows(known, history) and agrees_with(history, exchange)
+  claim known.fits_exchange(subject, history.ground(subject), exchange)
+}
+
+proof fn nothing_more_follows(known: Chart, exchanges: [Exchange]) {
+  require known.narrowed(exchanges) == known
+  claim every exchange in exchanges { has_used_clue(known, exchange) }
+  claim every subject: Subject { has_counted_off(known, subject) }
+
+  prove every subject: Subject {
+    every ground in known.grounds(subject) {
+      known.fits_kind(subject, ground)
+        and (every it in exchanges { known.fits_exchange(subject, ground, it) })
+    }
+  }
+
+  prove every it in exchanges { has_used_clue(known, it) } by { clue_is_used(known, it) }
+  prove every it: Subject { has_counted_off(known, it) } by { kind_is_counted_off(known, it) }
+}
+
+proof fn clue_is_used(known: Chart, exchange: Exchange) {
+  require every subject: Subject {
+    every ground in known.grounds(subject) { known.fits_exchange(subject, ground, exchange) }
+  }
+
+  claim has_used_clue(known, exchange)
+}
+
+proof fn kind_is_counted_off(known: Chart, subject: Subject) {
+  require every other: Subject {
+    every ground in known.grounds(other) { known.fits_kind(other, ground) }
+  }
+
+  claim has_counted_off(known, subject)
 }

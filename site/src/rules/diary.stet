@@ -4,7 +4,7 @@ import json { Json }
 import ./bog { Bog, BogNumber, Spot }
 import ./ending { Choice, Guess }
 import ./subjects { Subject }
-import ./walk { Exchange, Walk }
+import ./walk { Walk }
 
 pub type Decision = undecided | named_it | walked_around
 
@@ -49,10 +49,14 @@ spec fn steps_of(walk: Walk) -> [Spot] {
   walk.exchanges.filter(it => it.move == :step).map(it => it.spot)
 }
 
-spec fn is_record_of(aside: Aside, exchange: Exchange) -> Bool {
-  match aside {
-    :follow_up(_, subject) => exchange.move == :follow_up and exchange.subject == subject
-    :silence(_) => exchange.move == :silence
+// Each of the walk's follow-ups and silences is among these.
+spec fn are_recorded(walk: Walk, asides: [Aside]) -> Bool {
+  every exchange in walk.exchanges {
+    match exchange.move {
+      :step => true
+      :follow_up => any it in asides { it is :follow_up(_, asked) and asked == exchange.subject }
+      :silence => any it in asides { it is :silence(_) }
+    }
   }
 }
 
@@ -61,14 +65,16 @@ pub fn Diary.replay(self) -> Walk {
   claim result.bog.number == @bog
   claim steps_of(result).size <= @steps.size
   claim every i, spot in steps_of(result) { spot == @steps[i] }
-  claim every exchange in result.exchanges {
-    exchange.move == :step or (any aside in @asides { is_record_of(aside, exchange) })
-  }
+  claim are_recorded(result, @asides)
 
   var walk = Walk(Bog.numbered(@bog))
   for earlier, spot in @steps {
+    invariant steps_of(walk) == @steps[..earlier] and are_recorded(walk, @asides)
+
     if not walk.step(spot) { return walk }
     for aside in @asides {
+      invariant steps_of(walk) == @steps[..earlier + 1] and are_recorded(walk, @asides)
+
       is_allowed = match aside {
         :follow_up(after, subject) if after == earlier + 1 => walk.follow_up(subject)
         :silence(after) if after == earlier + 1 => walk.keep_silence()

@@ -1,9 +1,9 @@
 // What the notebook works out for you. It goes only by what you've felt and heard.
-import ./deduction { Chart }
+import ./deduction { Chart, agrees_with }
 import ./history { Ground, Tie }
 import ./subjects { Subject, Trouble }
 import ./talk { Statement }
-import ./walk { Exchange, Walk }
+import ./walk { Exchange, Walk, each_clue_is_true }
 
 // The ground at a subject that you've raised.
 pub fn felt(walk: Walk, subject: Subject) -> Ground? {
@@ -17,6 +17,10 @@ pub fn chart(walk: Walk) -> Chart {
   // The notebook never rules out the truth, so what it calls firm is safe to step on.
   claim every subject: Subject {
     result.grounds(subject).has(walk.bog.history.ground(subject))
+  }
+
+  prove every it in walk.exchanges { agrees_with(walk.bog.history, it) } by {
+    if it.move != :silence { each_clue_is_true(walk, it) }
   }
 
   deduction.chart(walk.exchanges)

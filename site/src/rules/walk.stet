@@ -1,7 +1,7 @@
 // One crossing of a bog: the moves made, what was said at each, and the trust between you.
 import ./bog { Bog, Spot, are_neighbors, last_row, row }
 import ./ending { Choice, Parting, follows_from }
-import ./history { Ground, History, Tie }
+import ./history { Ground, History, Tie, can_be_tied }
 import ./subjects { Subject }
 import ./talk { Statement, Trust, has_clue, is_about, is_tie, is_true, most_trust, price }
 
@@ -30,6 +30,13 @@ pub data Exchange {
 // The other subjects that came into his answer.
 pub fn Exchange.mentions(self) -> List<Subject> {
   claim result.size == @answer.count(is_tie)
+  claim every other in result {
+    any said in @answer { said is :tie(tie) and tie.far_end(@subject) == other }
+  }
+
+  claim every said in @answer {
+    if said is :tie(tie) { result.has(tie.far_end(@subject)) }
+  }
 
   @answer.filter_map(said => if said is :tie(tie) { some(tie.far_end(@subject)) } else { none })
 }
@@ -182,6 +189,18 @@ pub proof fn each_clue_is_true(walk: Walk, exchange: Exchange) {
   claim if exchange.ground.links is some(links) and links > 1 {
     any other in others { history.ground(other).links == links - 1 }
   }
+
+  claim every other in others { can_be_tied(history.ground(other), exchange.ground) }
+
+  prove is_faithful(history, exchange)
+  prove is_faithful_answer(history, exchange)
+  prove every said in exchange.answer {
+    if said is :tie(tie) {
+      can_be_tied(history.ground(tie.far_end(exchange.subject)), exchange.ground)
+    }
+  }
+
+  prove every other in others { can_be_tied(history.ground(other), exchange.ground) }
 }
 
 pub type Reach = open | underfoot | too_far | too_late | walk_over
@@ -262,6 +281,18 @@ fn Walk.raising(self, move: Move, spot: Spot, subject: Subject) -> Exchange {
 
 // The subjects that you may ask after now.
 pub fn Walk.follow_ups(self) -> List<Subject> {
+  claim every subject: Subject {
+    result.has(subject)
+      == (@parting is none
+        and @exchanges.count(it => it.move == :follow_up) < 3
+        and (every it in @exchanges { it.subject != subject })
+        and (any at, it in @exchanges {
+          it.move == :step
+            and it.mentions().has(subject)
+            and (every later in @exchanges[at + 1..] { later.move == :silence })
+        }))
+  }
+
   if @parting is not none or @follow_ups_left() == 0 { return [] }
   latest = @last_raised() else return []
   if latest.move != :step { return [] }
@@ -295,6 +326,13 @@ pub fn Walk.follow_up(edit self, subject: Subject) -> Bool {
 }
 
 pub fn Walk.can_keep_silence(self) -> Bool {
+  claim result
+    == (@parting is none
+      and @spot() is some(here)
+      and @bog.history.ground(@bog.layout[here]).links is some(1..=3)
+      and (every it in @exchanges { it.move != :silence or it.spot != here })
+      and row(here) + @light() - 1 >= last_row)
+
   spot = @spot() else return false
   @parting is none
     and @bog.history.ground(@bog.layout[spot]) is :raw | :sore | :tender

@@ -7,6 +7,7 @@ import ../words/narration
 
 pub view Mark(ground: Ground) {
   (number, unit) = narration.distance(ground).cut(' ')
+
   <b class="mark {ground.name}">
     {number}
     if unit is some(word) { <span class="unit">" {word}"</span> }
@@ -17,6 +18,7 @@ pub view Mark(ground: Ground) {
 // be either firm or soft has no mark.
 pub view Known(subject: Subject) {
   grounds = game.chart.grounds(subject)
+
   if reckoning.felt(game.walk, subject) is some(ground) {
     <Mark ground={ground}/>
   } else if grounds == [:firm] or not grounds.has(:firm) {
