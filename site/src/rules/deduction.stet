@@ -14,47 +14,6 @@ pub fn Chart.grounds(self, subject: Subject) -> read List<Ground> { @rows[Int(su
 // Whether the subject might be at 1 link.
 pub fn Chart.is_suspect(self, subject: Subject) -> Bool { @grounds(subject).has(:raw) }
 
-// What you felt and heard in this exchange is so in this history.
-pub spec fn agrees_with(history: History, exchange: Exchange) -> Bool {
-  exchange.ground == history.ground(exchange.subject)
-    and if exchange.mentions() is [first, second] {
-      can_be_tied(history.ground(first), exchange.ground)
-        and can_be_tied(history.ground(second), exchange.ground)
-        and (exchange.ground == :firm
-          or history.ground(first).tremor == exchange.ground.tremor + 1
-          or history.ground(second).tremor == exchange.ground.tremor + 1)
-    }
-}
-
-spec fn allows(chart: Chart, history: History) -> Bool {
-  every subject: Subject { chart.grounds(subject).has(history.ground(subject)) }
-}
-
-spec fn may_be_at(chart: Chart, subject: Subject, links: Int) -> Bool {
-  any ground in chart.grounds(subject) { ground.links == links }
-}
-
-spec fn must_be_at(chart: Chart, subject: Subject, links: Int) -> Bool {
-  every ground in chart.grounds(subject) { ground.links == links }
-}
-
-// When one of the two in "X or Y must be at N" can't be at N, the other is.
-spec fn has_used_clue(chart: Chart, exchange: Exchange) -> Bool {
-  if exchange.ground.links is some(links) and exchange.mentions() is [x, y] {
-    (may_be_at(chart, x, links - 1) or must_be_at(chart, y, links - 1))
-      and (may_be_at(chart, y, links - 1) or must_be_at(chart, x, links - 1))
-  }
-}
-
-// Settling one of a kind at 1 link rules out the rest, and ruling out the rest settles it.
-spec fn has_counted_off(chart: Chart, subject: Subject) -> Bool {
-  is_alone = every other: Subject {
-    other == subject or other.kind != subject.kind or not may_be_at(chart, other, 1)
-  }
-
-  subject.kind == :pastime or must_be_at(chart, subject, 1) == is_alone
-}
-
 // Rules out one ground after another, until nothing more follows.
 pub fn chart(exchanges: [Exchange]) -> Chart {
   // It leaves room for every history that could have given this talk.
@@ -62,11 +21,13 @@ pub fn chart(exchanges: [Exchange]) -> Chart {
     if exchanges.all(it => agrees_with(history, it)) { allows(result, history) }
   }
 
+  // It has drawn every conclusion that these two rules give.
   claim every exchange in exchanges { has_used_clue(result, exchange) }
   claim every subject: Subject { has_counted_off(result, subject) }
 
   var known = Chart { rows: Subject.all.map(_ => Ground.all) }
   loop {
+    // The first chart allows everything, and no round rules out a history that fits the talk.
     invariant every history: History {
       if exchanges.all(it => agrees_with(history, it)) { allows(known, history) }
     }
@@ -130,6 +91,47 @@ fn Chart.fits_exchange(self, subject: Subject, ground: Ground, exchange: Exchang
   ground == :firm or ground.tremor == nearer or @grounds(other).any(it => it.tremor == nearer)
 }
 
+// What you felt and heard in this exchange is so in this history.
+pub spec fn agrees_with(history: History, exchange: Exchange) -> Bool {
+  exchange.ground == history.ground(exchange.subject)
+    and if exchange.mentions() is [first, second] {
+      can_be_tied(history.ground(first), exchange.ground)
+        and can_be_tied(history.ground(second), exchange.ground)
+        and (exchange.ground == :firm
+          or history.ground(first).tremor == exchange.ground.tremor + 1
+          or history.ground(second).tremor == exchange.ground.tremor + 1)
+    }
+}
+
+spec fn allows(chart: Chart, history: History) -> Bool {
+  every subject: Subject { chart.grounds(subject).has(history.ground(subject)) }
+}
+
+spec fn may_be_at(chart: Chart, subject: Subject, links: Int) -> Bool {
+  any ground in chart.grounds(subject) { ground.links == links }
+}
+
+spec fn must_be_at(chart: Chart, subject: Subject, links: Int) -> Bool {
+  every ground in chart.grounds(subject) { ground.links == links }
+}
+
+// When one of the two in "X or Y must be at N" can't be at N, the other is.
+spec fn has_used_clue(chart: Chart, exchange: Exchange) -> Bool {
+  if exchange.ground.links is some(links) and exchange.mentions() is [x, y] {
+    (may_be_at(chart, x, links - 1) or must_be_at(chart, y, links - 1))
+      and (may_be_at(chart, y, links - 1) or must_be_at(chart, x, links - 1))
+  }
+}
+
+// Settling one of a kind at 1 link rules out the rest, and ruling out the rest settles it.
+spec fn has_counted_off(chart: Chart, subject: Subject) -> Bool {
+  is_alone = every other: Subject {
+    other == subject or other.kind != subject.kind or not may_be_at(chart, other, 1)
+  }
+
+  subject.kind == :pastime or must_be_at(chart, subject, 1) == is_alone
+}
+
 proof fn narrowing_is_safe(known: Chart, exchanges: [Exchange], history: History) {
   claim if exchanges.all(it => agrees_with(history, it)) and allows(known, history) {
     allows(known.narrowed(exchanges), history)
@@ -161,17 +163,11 @@ proof fn truth_fits_exchange(known: Chart, history: History, subject: Subject, e
   claim known.fits_exchange(subject, history.ground(subject), exchange)
 }
 
+// A chart that a round leaves as it was has had all that the rules can give.
 proof fn nothing_more_follows(known: Chart, exchanges: [Exchange]) {
   require known.narrowed(exchanges) == known
   claim every exchange in exchanges { has_used_clue(known, exchange) }
   claim every subject: Subject { has_counted_off(known, subject) }
-
-  prove every subject: Subject {
-    every ground in known.grounds(subject) {
-      known.fits_kind(subject, ground)
-        and (every it in exchanges { known.fits_exchange(subject, ground, it) })
-    }
-  }
 
   prove every it in exchanges { has_used_clue(known, it) } by { clue_is_used(known, it) }
   prove every it: Subject { has_counted_off(known, it) } by { kind_is_counted_off(known, it) }

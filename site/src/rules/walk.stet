@@ -193,14 +193,11 @@ pub proof fn each_clue_is_true(walk: Walk, exchange: Exchange) {
   claim every other in others { can_be_tied(history.ground(other), exchange.ground) }
 
   prove is_faithful(history, exchange)
-  prove is_faithful_answer(history, exchange)
   prove every said in exchange.answer {
     if said is :tie(tie) {
       can_be_tied(history.ground(tie.far_end(exchange.subject)), exchange.ground)
     }
   }
-
-  prove every other in others { can_be_tied(history.ground(other), exchange.ground) }
 }
 
 pub type Reach = open | underfoot | too_far | too_late | walk_over
