@@ -15,7 +15,7 @@ test "each step shows its links, its answer and what it did to his trust" {
   tab = open_bog()
   raise(tab, ["curlews", "the forge", "cutting turf", "the comet", "the mill"])
   expect tab.texts(css(".tally .mark")) == ["firm", "3 links", "2 links", "1 link", "4 links"]
-  expect tab.texts(css(".tally span"))
+  expect tab.texts(css(".tally > span"))
     == ["Trust +2", "Trust holds", "Trust −1", "Trust −3", "Trust +1"]
   expect tab.texts(css(".him")).map(answer => answer.bytes.count(it => it == '.'))
     == [5, 3, 2, 1, 4]

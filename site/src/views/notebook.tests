@@ -55,7 +55,7 @@ test "the notebook shows only what you've felt or can work out" {
   tab = open_bog()
   raise(tab, ["the forge", "cutting turf"])
   tab.click("Notebook")
-  expect tab.texts(css(".guess button:has(b) span"))
+  expect tab.texts(css(".guess button:has(b) > span"))
     == ["Cousin Davy", "the chapel", "the forge", "the big wind"]
   expect tab.texts(css(".guess b")) == ["2–4", "1–3", "3 links", "1–3"]
   expect tab.count(css(".confided q")) == 0

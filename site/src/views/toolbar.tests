@@ -7,7 +7,7 @@ test "the help gives the figures that the walk goes by" {
   tab = open_bog()
   tab.click("How to cross")
   expect tab.texts(css(".grounds .mark")) == ["firm", "4 links", "3 links", "2 links", "1 link"]
-  expect tab.texts(css(".grounds span")) == [
+  expect tab.texts(css(".grounds li > span")) == [
     "Trust +2, once.",
     "Trust +1, once.",
     "Trust holds. With a trust of 3, he says what it wasn't.",
