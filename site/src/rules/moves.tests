@@ -1,21 +1,21 @@
 // Mixes the three moves at random, and compares the walk with a plain model of the README's rules.
 import ./bog { Bog, BogNumber, Spot, all_spots, are_neighbors, row }
-import ./subjects { Subject }
-import ./talk
+import ./subjects { Subject, Trouble }
+import ./talk { Statement }
 import ./walk { Walk }
 
 // Makes one of the moves that are on offer, if there are any. Steps outnumber the other two, so
 // half of the turns try those first.
-pub fn make_a_move(edit walk: Walk, turn: Size) {
+pub fn make_a_move(edit walk: Walk, turn: Size, hunch: Trouble? = none) {
   (kind, choice) = (turn % 4, turn / 4)
   asked = walk.follow_ups()
   open = all_spots.filter(spot => walk.reach(spot) == :open)
   if kind == 0 and not asked.is_empty() {
-    expect walk.follow_up(asked[choice % asked.size])
+    expect walk.follow_up(asked[choice % asked.size], hunch: hunch)
   } else if kind == 1 and walk.can_keep_silence() {
-    expect walk.keep_silence()
+    expect walk.keep_silence(hunch: hunch)
   } else if not open.is_empty() {
-    expect walk.step(open[choice % open.size])
+    expect walk.step(open[choice % open.size], hunch: hunch)
   }
 }
 
@@ -29,6 +29,7 @@ data Model {
   asked_after: List<Subject> = [],
   silent_on: List<Subject> = [],
   told: List<Subject> = [],
+  denied: List<Trouble> = [],
 }
 
 fn links(bog: Bog, subject: Subject) -> Int { bog.history.ground(subject).links else 99 }
@@ -78,6 +79,15 @@ fn Model.keep_silence(edit self, bog: Bog) -> Bool {
   confides
 }
 
+fn Model.volunteer(edit self, bog: Bog, subject: Subject, mark: Trouble?) -> Statement? {
+  usual = talk.confidence(bog.history, subject, 10)
+  some(:denial(his_own)) = usual else return usual
+  left = Trouble.all.filter(it => it != bog.history.event.trouble and not @denied.has(it))
+  trouble = left.first_where(it => mark == it) else his_own
+  @denied.push(trouble)
+  :denial(trouble)
+}
+
 fn expect_same_offers(walk: Walk, model: Model) {
   here = model.here else return
   fresh = model.in_answer.filter(it => not (model.stepped_on + model.asked_after).has(it))
@@ -95,12 +105,13 @@ fn expect_same_offers(walk: Walk, model: Model) {
 test "any mix of moves goes as the model says, and ends at the gate" (
   number: BogNumber,
   turns: [u8; 40],
+  marks: [Trouble?; 40],
 ) {
   bog = Bog.numbered(number)
   var walk = Walk(bog), model = Model {}
-  for turn in turns {
+  for at, turn in turns {
     (moves, heard) = (walk.exchanges.size, walk.heard_ties())
-    make_a_move(edit walk, turn)
+    make_a_move(edit walk, turn, hunch: marks[at])
     made = walk.exchanges.get(moves) else continue
     confides = match made.move {
       :step => model.step(bog, made.spot, made.mentions())
@@ -111,7 +122,7 @@ test "any mix of moves goes as the model says, and ends at the gate" (
     expect made.answer
       == if made.move == :silence { [] } else { talk.answer(bog.history, made.subject, heard) }
     expect made.confidence
-      == if confides { talk.confidence(bog.history, made.subject, 10) } else { none }
+      == if confides { model.volunteer(bog, made.subject, marks[at]) } else { none }
     expect (walk.spot(), walk.trust, walk.light(), walk.follow_ups_left())
       == (model.here, model.trust, model.light, model.follow_ups)
     expect_same_offers(walk, model)

@@ -71,7 +71,5 @@ pub fn denied(walk: Walk) -> List<Trouble> {
   claim not result.has(walk.bog.history.event.trouble)
   claim every trouble: Trouble { result.has(trouble) == confided(walk).has(:denial(trouble)) }
 
-  Trouble.all.filter(
-    trouble => walk.exchanges.any(it => it.confidence == Statement.denial(trouble))
-  )
+  Trouble.all.filter(trouble => walk.has_denied(trouble))
 }

@@ -2,7 +2,7 @@
 import ./bog { Bog, Spot, are_neighbors, last_row, row }
 import ./ending { Choice, Parting, follows_from }
 import ./history { Ground, History, Tie, can_be_tied }
-import ./subjects { Subject }
+import ./subjects { Subject, Trouble }
 import ./talk { Statement, Trust, has_clue, is_about, is_tie, is_true, most_trust, price }
 
 // The light lasts for this many steps.
@@ -15,12 +15,13 @@ pub type Move = step | follow_up | silence
 
 // What passed between you in one move. `spot` is where you stood, and `ground` is the subject's, so
 // in a follow-up they belong to different tussocks. A silence has the subject underfoot, and no
-// answer.
+// answer. `hunch` is the trouble that you had marked as you made the move.
 pub data Exchange {
   move: Move,
   spot: Spot,
   subject: Subject,
   ground: Ground,
+  hunch: Trouble?,
   answer: List<Statement>,
   confidence: Statement?,
   trust_before: Trust,
@@ -148,6 +149,10 @@ fn Walk.has_stepped_on(self, subject: Subject) -> Bool {
   @exchanges.any(exchange => exchange.move == :step and exchange.subject == subject)
 }
 
+pub fn Walk.has_denied(self, trouble: Trouble) -> Bool {
+  @exchanges.any(exchange => exchange.confidence == Statement.denial(trouble))
+}
+
 // The ties that he has mentioned, each of them once.
 pub fn Walk.heard_ties(self) -> List<Tie> {
   claim every tie in result { @bog.history.ties.has(tie) }
@@ -226,7 +231,7 @@ pub table trust_change(ground: Ground, is_first_step: Bool) -> Int {
 }
 
 // Steps onto a tussock and raises its subject. Returns false if it can't be reached.
-pub fn Walk.step(edit self, to: Spot) -> Bool {
+pub fn Walk.step(edit self, to: Spot, hunch: Trouble? = none) -> Bool {
   claim result == ((old self).reach(to) == :open)
   claim identical(@bog, old @bog)
   claim if not result { identical(self, old self) }
@@ -254,14 +259,14 @@ pub fn Walk.step(edit self, to: Spot) -> Bool {
   claim @trust >= old @trust or @bog.history.ground(@bog.layout[to]) is :raw | :sore
 
   if @reach(to) != :open { return false }
-  exchange = @raising(:step, to, @bog.layout[to])
+  exchange = @raising(:step, to, @bog.layout[to], hunch)
   @exchanges.push(exchange)
   @trust = exchange.trust_after
   true
 }
 
 // What would pass between you if you raised this subject now, standing at `spot`.
-fn Walk.raising(self, move: Move, spot: Spot, subject: Subject) -> Exchange {
+fn Walk.raising(self, move: Move, spot: Spot, subject: Subject, hunch: Trouble?) -> Exchange {
   ground = @bog.history.ground(subject)
   change = trust_change(ground, move == :step and not @has_stepped_on(subject))
   Exchange {
@@ -269,11 +274,21 @@ fn Walk.raising(self, move: Move, spot: Spot, subject: Subject) -> Exchange {
     spot,
     subject,
     ground,
+    hunch,
     answer: talk.answer(@bog.history, subject, @heard_ties()),
-    confidence: talk.confidence(@bog.history, subject, @trust),
+    confidence: @confidence(subject, @trust, hunch),
     trust_before: @trust,
     trust_after: (@trust + change).clamp(0, most_trust),
   }
+}
+
+// The painful fact that he'd volunteer now. A denial goes to your hunch, unless he has denied that
+// already, or it's the truth.
+fn Walk.confidence(self, subject: Subject, trust: Trust, hunch: Trouble?) -> Statement? {
+  usual = talk.confidence(@bog.history, subject, trust)
+  marked = hunch else return usual
+  can_deny = marked != @bog.history.event.trouble and not @has_denied(marked)
+  if usual is some(:denial(_)) and can_deny { :denial(marked) } else { usual }
 }
 
 // The subjects that you may ask after now.
@@ -297,7 +312,7 @@ pub fn Walk.follow_ups(self) -> List<Subject> {
 }
 
 // Asks after a subject from where you stand. Returns false if it isn't on offer.
-pub fn Walk.follow_up(edit self, subject: Subject) -> Bool {
+pub fn Walk.follow_up(edit self, subject: Subject, hunch: Trouble? = none) -> Bool {
   claim result == (old self).follow_ups().has(subject)
   claim identical(@bog, old @bog) and identical(@parting, old @parting)
   claim if not result { identical(self, old self) }
@@ -316,7 +331,7 @@ pub fn Walk.follow_up(edit self, subject: Subject) -> Bool {
 
   spot = @spot() else return false
   if not @follow_ups().has(subject) { return false }
-  exchange = @raising(:follow_up, spot, subject)
+  exchange = @raising(:follow_up, spot, subject, hunch)
   @exchanges.push(exchange)
   @trust = exchange.trust_after
   true
@@ -338,7 +353,7 @@ pub fn Walk.can_keep_silence(self) -> Bool {
 }
 
 // Stands by him, and says nothing. Returns false if that isn't on offer.
-pub fn Walk.keep_silence(edit self) -> Bool {
+pub fn Walk.keep_silence(edit self, hunch: Trouble? = none) -> Bool {
   claim result == (old self).can_keep_silence()
   claim identical(@bog, old @bog) and identical(@parting, old @parting)
   claim if not result { identical(self, old self) }
@@ -366,8 +381,9 @@ pub fn Walk.keep_silence(edit self) -> Bool {
     spot,
     subject,
     ground: @bog.history.ground(subject),
+    hunch,
     answer: [],
-    confidence: if has_told { none } else { talk.confidence(@bog.history, subject, trust_after) },
+    confidence: if has_told { none } else { @confidence(subject, trust_after, hunch) },
     trust_before: @trust,
     trust_after,
   }

@@ -135,3 +135,32 @@ test "a silence isn't offered if the light would then fall short of the last row
   expect (walk.reach(1), walk.reach(6)) == (:too_late, :open)
   expect not walked([1, 2, 1, 2, 1, 2, 1, 2, 1, 2]).can_keep_silence()
 }
+
+// In the small bog it was a fire, and the winter's own denial is of stolen money.
+test "he denies your hunch in a step, a follow-up or a silence, unless it's the truth" {
+  (hunch, denied) = each((Trouble.fall, Trouble.fall), (:money, :money), (:fire, :money))
+  var stepped = walked([0, 1]), asked = walked([0, 1]), silent = walked([2])
+  expect stepped.step(2, hunch: hunch) and asked.follow_up(:winter, hunch: hunch)
+  expect silent.keep_silence(hunch: hunch)
+  for walk in [stepped, asked, silent] {
+    expect walk.exchanges.filter_map(it => it.confidence) == [:denial(denied)]
+  }
+}
+
+test "he denies a hunch once, and a new one when you come back" {
+  var walk = walked([0])
+  for hunch in [Trouble.fall, :fall, :letter, :fall] {
+    expect walk.step(1, hunch: hunch) and walk.step(2, hunch: hunch)
+  }
+
+  expect walk.exchanges.filter_map(it => it.confidence)
+    == [:denial(:fall), :denial(:money), :denial(:letter), :denial(:money)]
+}
+
+test "a hunch changes nothing at one or two links, and gets no second fact in a silence" {
+  var walk = walked([0, 1, 2])
+  expect walk.keep_silence(hunch: :fall) and walk.step(3, hunch: :fall)
+  expect walk.keep_silence(hunch: :fall) and walk.step(4, hunch: :fall)
+  expect walk.exchanges[3..].map(it => it.confidence)
+    == [none, :scar(:fire, 0), none, :confession(:fire, :davy)]
+}
