@@ -3,7 +3,7 @@
 import json { Json }
 import ./bog { Bog, BogNumber, Spot }
 import ./ending { Choice, Guess }
-import ./subjects { Subject }
+import ./subjects { Subject, Trouble }
 import ./walk { Walk }
 
 pub type Decision = undecided | named_it | walked_around
@@ -16,10 +16,17 @@ pub type Aside = follow_up(after: Int, subject: Subject) | silence(after: Int)
 
 Aside is Json
 
+// The trouble that was marked as you made a move, with the number of moves of any kind before it.
+// The guess can't stand in for these, or changing it would rewrite the talk.
+pub data Hunch { move: Int, trouble: Trouble }
+
+Hunch is Json
+
 pub data Diary {
   bog: BogNumber,
   steps: List<Spot> = [],
   asides: List<Aside> = [],
+  hunches: List<Hunch> = [],
   guess: Guess = Guess {},
   decision: Decision = :undecided,
 }
@@ -34,7 +41,8 @@ pub fn Diary.about(walk: Walk, guess: Guess) -> Diary {
   }
 
   var diary = Diary { bog: walk.bog.number, guess, decision }
-  for exchange in walk.exchanges {
+  for move, exchange in walk.exchanges {
+    if exchange.hunch is some(trouble) { diary.hunches.push(Hunch { move, trouble }) }
     match exchange.move {
       :step => diary.steps.push(exchange.spot)
       :follow_up => diary.asides.push(:follow_up(diary.steps.size, exchange.subject))
@@ -71,13 +79,14 @@ pub fn Diary.replay(self) -> Walk {
   for earlier, spot in @steps {
     invariant steps_of(walk) == @steps[..earlier] and are_recorded(walk, @asides)
 
-    if not walk.step(spot) { return walk }
+    if not walk.step(spot, hunch: @hunch_at(walk.exchanges.size)) { return walk }
     for aside in @asides {
       invariant steps_of(walk) == @steps[..earlier + 1] and are_recorded(walk, @asides)
 
+      hunch = @hunch_at(walk.exchanges.size)
       is_allowed = match aside {
-        :follow_up(after, subject) if after == earlier + 1 => walk.follow_up(subject)
-        :silence(after) if after == earlier + 1 => walk.keep_silence()
+        :follow_up(after, subject) if after == earlier + 1 => walk.follow_up(subject, hunch: hunch)
+        :silence(after) if after == earlier + 1 => walk.keep_silence(hunch: hunch)
         else => continue
       }
 
@@ -87,6 +96,10 @@ pub fn Diary.replay(self) -> Walk {
 
   if @choice() is some(choice) { _ = walk.finish(choice) }
   walk
+}
+
+fn Diary.hunch_at(self, move: Int) -> Trouble? {
+  @hunches.first_where(hunch => hunch.move == move)?.trouble
 }
 
 fn Diary.choice(self) -> Choice? {

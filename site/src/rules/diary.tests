@@ -2,12 +2,12 @@ import ./moves { make_a_move }
 
 test "any walk comes back the same from its diary" (
   number: BogNumber,
-  turns: List<u8>,
+  turns: List<(u8, Trouble?)>,
   guess: Guess,
   speaks: Bool,
 ) {
   var walk = Walk(Bog.numbered(number))
-  for turn in turns { make_a_move(edit walk, turn) }
+  for (turn, hunch) in turns { make_a_move(edit walk, turn, hunch: hunch) }
 
   _ = walk.finish(
     if speaks and guess.whole() is some(event) { :name_it(event) } else { :walk_around(guess) }
@@ -31,4 +31,15 @@ test "a follow-up and a silence come back in the order that they were made" {
 test "a diary is followed only up to a follow-up or a silence that wasn't on offer" {
   aside = each(Aside.silence(1), :follow_up(1, :chapel))
   expect Diary { bog: 7, steps: [1, 5], asides: [aside] }.replay().exchanges.size == 1
+}
+
+// These steps are onto curlews and the forge, three times over. The forge's own denial is of a
+// fire.
+test "each move comes back with its own hunch, and never with the guess" {
+  walk = json.decode<Diary>(
+    `{"bog":7,"steps":[1,0,1,0,1,0],"asides":[{"silence":2}],"guess":{"trouble":"money"},`
+      + `"hunches":[{"move":4,"trouble":"fall"}]}`
+  ).replay()
+  expect walk.exchanges.filter_map(it => it.confidence)
+    == [:denial(:fire), :denial(:fall), :denial(:fire)]
 }
