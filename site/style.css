@@ -259,6 +259,7 @@ button.tussock.open, button.gate.open { cursor: pointer; }
 .guess fieldset {
   display: grid;
   grid-template-columns: repeat(auto-fill, minmax(9.6rem, 1fr));
+  align-content: start;
   gap: 4px;
   margin: 0;
   padding: 0;
@@ -288,6 +289,7 @@ button.tussock.open, button.gate.open { cursor: pointer; }
 
 .guess button:hover { border-color: var(--faded); }
 .guess button[aria-pressed=true] { background: var(--cream); color: var(--peat); }
+.guess .hint { grid-column: 1 / -1; }
 .guess s { opacity: 0.6; }
 .evidence { display: grid; gap: 0.7rem 1.4rem; font-size: 0.95rem; line-height: 1.35; }
 .evidence p + p { margin-top: 0.3rem; }

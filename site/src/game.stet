@@ -90,7 +90,7 @@ fn had_to_catch_up() -> Bool {
 
 pub fn step(to: Spot) {
   if had_to_catch_up() { return }
-  if not @walk.step(to) {
+  if not @walk.step(to, hunch: @guess.trouble) {
     @refusal = @walk.reach(to)
     return
   }
@@ -101,14 +101,14 @@ pub fn step(to: Spot) {
 }
 
 pub fn follow_up(subject: Subject) {
-  if had_to_catch_up() or not @walk.follow_up(subject) { return }
+  if had_to_catch_up() or not @walk.follow_up(subject, hunch: @guess.trouble) { return }
   @refusal = none
   save()
   if @walk.exchanges.last() is some(last) { sound.step(last.ground, @walk.bog.spot_of(subject)) }
 }
 
 pub fn keep_silence() {
-  if had_to_catch_up() or not @walk.keep_silence() { return }
+  if had_to_catch_up() or not @walk.keep_silence(hunch: @guess.trouble) { return }
   @refusal = none
   save()
 }

@@ -40,6 +40,11 @@ pub view Help(on.close) {
       "light. His trust rises by {silence_trust}, and if that's enough, he tells you what he was "
       "holding back there."
     </p>
+    <p class="hunch">
+      <strong>"Mark a hunch. "</strong>
+      "When he says what it wasn't, he may speak to the trouble that you've marked in the "
+      "notebook. Marking one costs nothing."
+    </p>
     <p>
       <strong>"At the gate, "</strong>
       "name it or walk him around it. Either can be done well, and you needn't ever tread on it."

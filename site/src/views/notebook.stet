@@ -22,6 +22,9 @@ pub view GuessFields() {
     <Suspects kind={:time} question="When?"/>
     <fieldset>
       <legend>"What happened?"</legend>
+      if not game.is_over {
+        <p class="hint">"He may speak to the trouble that you've marked."</p>
+      }
       for trouble in Trouble.all {
         <button
           aria-pressed={game.guess.trouble == trouble}
