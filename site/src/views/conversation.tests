@@ -143,6 +143,19 @@ fn is_in_sight(tab: BrowserTab, selector: Str) -> Bool {
   talk.y <= part.y and part.y + part.height <= talk.y + talk.height
 }
 
+// Whether the latest exchange's first line is at the very top of the talk's box.
+fn starts_at_the_top(tab: BrowserTab) -> Bool {
+  wait(1s)
+  line = tab.bounding_box(css(".exchange:last-child .you"))
+  0.0 <= line.y - tab.bounding_box(css(".conversation")).y < 1.0
+}
+
+// The latest exchange is shown whole, or else as much of it as fits, from its first line.
+fn has_followed(tab: BrowserTab) -> Bool {
+  is_whole = [".you", ".clue"].all(part => is_in_sight(tab, ".exchange:last-child {part}"))
+  is_whole or starts_at_the_top(tab)
+}
+
 test "on a phone, a new walk's talk starts at its first sentence, and then follows each move" {
   set_time_limit(3m)
   way_in = each("Reload", "New bog", "Walk it again")
@@ -161,9 +174,9 @@ test "on a phone, a new walk's talk starts at its first sentence, and then follo
 
   expect is_in_sight(tab, ".opening p:first-child")
   raise(tab, [tab.texts(css(".open .name"))[0]])
-  expect is_in_sight(tab, ".exchange:last-child .clue")
+  expect has_followed(tab)
   tab.click(offers(tab)[0])
-  expect is_in_sight(tab, ".exchange:last-child .clue")
+  expect has_followed(tab)
 }
 
 test "on a phone, the last row's buttons leave room to read his answer" {
@@ -176,4 +189,59 @@ test "on a phone, the last row's buttons leave room to read his answer" {
   tab.click("Notebook")
   tab.click("Go to the gate")
   expect tab.is_visible("Walk him around it")
+}
+
+test "an exchange that's too tall for the talk is shown from its first line" {
+  set_time_limit(3m)
+  (width, height) = each((375, 667), (320, 568), (667, 375), (568, 320), (1360, 320))
+  tab = open_bog()
+  tab.resize(width, height)
+  raise(tab, ["curlews", "the forge"])
+  expect latest(tab, ".you") == ["“What was the forge like?”"]
+  expect starts_at_the_top(tab) and not is_in_sight(tab, ".exchange:last-child .clue")
+}
+
+test "an exchange that fits is shown whole" {
+  tab = open_bog()
+  raise(tab, ["curlews", "the forge"])
+  expect is_in_sight(tab, ".exchange:last-child") and latest(tab, ".confidence").size == 1
+}
+
+test "on a phone, a tall exchange starts at its first line however you come to it" {
+  set_time_limit(3m)
+  way_in = each("a step", "the notebook", "a follow-up", "a reload", "another tab")
+  tab = open_bog()
+  mover = if way_in == "another tab" { open_bog() } else { tab }
+  tab.resize(375, 667)
+  raise(tab, ["curlews"])
+  if way_in == "the notebook" { tab.click("Notebook") }
+  if way_in == "a follow-up" {
+    raise(tab, ["cutting turf"])
+    tab.click("Ask after the big wind")
+  } else {
+    raise(mover, ["the forge"])
+  }
+
+  if way_in == "a reload" {
+    tab.reload()
+    tab.set_frame_rate(4)
+  }
+
+  expect starts_at_the_top(tab) and is_in_sight(tab, ".exchange:last-child .him")
+}
+
+test "tall and short exchanges can take turns, whether or not you read on through a tall one" {
+  set_time_limit(2m)
+  tab = open_bog()
+  tab.resize(375, 667)
+  raise(tab, ["curlews", "the forge"])
+  if each(true, false) {
+    tab.scroll_by(css(".conversation"), 0, 500)
+    expect is_in_sight(tab, ".exchange:last-child .clue")
+  }
+
+  tab.click("Say nothing")
+  expect is_in_sight(tab, ".exchange:last-child")
+  raise(tab, ["curlews"])
+  expect starts_at_the_top(tab)
 }
