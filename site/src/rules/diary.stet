@@ -34,6 +34,8 @@ pub data Diary {
 Diary is Json
 
 pub fn Diary.about(walk: Walk, guess: Guess) -> Diary {
+  claim has_hunches(walk, result.hunches)
+
   decision: Decision = match walk.parting?.choice {
     some(:name_it(_)) => :named_it
     some(:walk_around(_)) => :walked_around
@@ -68,20 +70,30 @@ spec fn are_recorded(walk: Walk, asides: [Aside]) -> Bool {
   }
 }
 
+// Each of the walk's moves has the hunch that's listed for it, and has none if none is listed.
+spec fn has_hunches(walk: Walk, hunches: [Hunch]) -> Bool {
+  every move, exchange in walk.exchanges {
+    exchange.hunch == hunches.first_where(it => it.move == move)?.trouble
+  }
+}
+
 // Goes as far as the rules allow.
 pub fn Diary.replay(self) -> Walk {
   claim result.bog.number == @bog
   claim steps_of(result).size <= @steps.size
   claim every i, spot in steps_of(result) { spot == @steps[i] }
   claim are_recorded(result, @asides)
+  claim has_hunches(result, @hunches)
 
   var walk = Walk(Bog.numbered(@bog))
   for earlier, spot in @steps {
     invariant steps_of(walk) == @steps[..earlier] and are_recorded(walk, @asides)
+    invariant has_hunches(walk, @hunches)
 
     if not walk.step(spot, hunch: @hunch_at(walk.exchanges.size)) { return walk }
     for aside in @asides {
       invariant steps_of(walk) == @steps[..earlier + 1] and are_recorded(walk, @asides)
+      invariant has_hunches(walk, @hunches)
 
       hunch = @hunch_at(walk.exchanges.size)
       is_allowed = match aside {

@@ -84,6 +84,21 @@ spec fn is_faithful_answer(history: History, exchange: Exchange) -> Bool {
     and (exchange.confidence is not none) == is_trusted_at(exchange.ground, exchange.trust_before)
 }
 
+// At three links he denies a wrong hunch that he hasn't denied before. Any other painful fact is
+// the subject's own, whatever is marked.
+spec fn heeds_hunch(history: History, earlier: [Exchange], exchange: Exchange) -> Bool {
+  if exchange.confidence is some(fact) {
+    if exchange.ground.links == 3
+        and exchange.hunch is some(marked)
+        and marked != history.event.trouble
+        and (every it in earlier { it.confidence != Statement.denial(marked) }) {
+      fact == :denial(marked)
+    } else {
+      talk.confidence(history, exchange.subject, 10) == fact
+    }
+  }
+}
+
 // These are the figures that the help gives.
 spec fn trust_after_raising(ground: Ground, is_first_step: Bool, trust: Trust) -> Int {
   match ground {
@@ -106,6 +121,11 @@ pub type Walk {
     exchange.move == :follow_up or exchange.subject == @bog.layout[exchange.spot]
   }
   claim if @parting?.reply is some(reply) { may_say(@bog.history, reply, @trust) }
+
+  // No hunch gets him to deny what really happened.
+  claim every it in @exchanges {
+    it.confidence != Statement.denial(@bog.history.event.trouble)
+  }
 
   // His trust starts at 2, and changes only with a move.
   claim (@exchanges.first()?.trust_before else @trust) == 2
@@ -241,6 +261,9 @@ pub fn Walk.step(edit self, to: Spot, hunch: Trouble? = none) -> Bool {
       and last.move == :step
       and last.spot == to
       and last.subject == @bog.layout[to]
+      and last.answer == talk.answer(@bog.history, last.subject, (old self).heard_ties())
+      and last.hunch == hunch
+      and heeds_hunch(@bog.history, old @exchanges, last)
       and last.trust_before == old @trust
       and last.trust_after == @trust
       and (last.confidence is not none) == is_trusted_at(last.ground, old @trust)
@@ -322,6 +345,8 @@ pub fn Walk.follow_up(edit self, subject: Subject, hunch: Trouble? = none) -> Bo
       and last.move == :follow_up
       and last.subject == subject
       and last.answer == talk.answer(@bog.history, subject, (old self).heard_ties())
+      and last.hunch == hunch
+      and heeds_hunch(@bog.history, old @exchanges, last)
       and last.trust_before == old @trust
       and @trust == trust_after_raising(@bog.history.ground(subject), false, old @trust)
   }
@@ -366,6 +391,8 @@ pub fn Walk.keep_silence(edit self, hunch: Trouble? = none) -> Bool {
     @exchanges.last() is some(last)
       and @exchanges == old @exchanges + [last]
       and last.move == :silence
+      and last.hunch == hunch
+      and heeds_hunch(@bog.history, old @exchanges, last)
       and (last.confidence is not none)
         == (is_trusted_at(last.ground, @trust)
           and (every it in old @exchanges { it.subject != last.subject or it.confidence is none }))
