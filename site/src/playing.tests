@@ -7,7 +7,7 @@
 //     school 4     mother -      dogs -        Davy 4        Peg 2
 //          turf 2        comet 1       chapel 1      electric -
 //     forge 3      curlews -     mill 4        Big Col -     dry summer 3
-import test_tabs { BrowserTab, css, open_blank_tab }
+import test_tabs { BrowserTab, css, open_blank_tab, wait }
 
 // This way keeps to firm ground as far as it can, and ends with a trust of 10.
 pub const kind_way = ["Big Col", "the electric", "Cousin Davy", "bees", "the big wind", "the flood"]
@@ -22,8 +22,37 @@ pub fn open_bog() -> BrowserTab {
   tab
 }
 
+// A touch screen has larger buttons, and gives a touch that misses to whichever is near.
+pub fn open_phone(width: Int, height: Int, bog: Int = 7) -> BrowserTab {
+  tab = open_blank_tab()
+  tab.add_touch_screen()
+  tab.resize(width, height)
+  tab.visit("/?bog={bog}")
+  tab.set_frame_rate(4)
+  tab
+}
+
+// Touches a point of the window, whatever is there.
+pub fn touch(tab: BrowserTab, x: F64, y: F64) {
+  page = tab.bounding_box(css("body"))
+  tab.finger_down(css("body"), x - page.x, y - page.y)
+  tab.finger_up()
+}
+
 pub fn raise(tab: BrowserTab, subjects: [Str]) {
   for subject in subjects { tab.click(css(".tussock[aria-label='{subject}']")) }
+}
+
+// In bog 7, this ends in Good company.
+pub fn finish_kindly(tab: BrowserTab) {
+  raise(tab, kind_way)
+  for button in ["Go to the gate", "Walk him around it"] { tab.click(button) }
+}
+
+// Waits until the knots have slid into place.
+pub fn go_under(tab: BrowserTab) {
+  tab.click("Look under the bog")
+  wait(2s)
 }
 
 // His trust, and the steps of light.
