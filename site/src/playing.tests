@@ -49,6 +49,12 @@ pub fn finish_kindly(tab: BrowserTab) {
   for button in ["Go to the gate", "Walk him around it"] { tab.click(button) }
 }
 
+pub fn finish_any_way(tab: BrowserTab) {
+  for _ in 0..6 { raise(tab, [tab.texts(css(".tussock.open .name")).reversed()[0]]) }
+
+  for button in ["Go to the gate", "Walk him around it"] { tab.click(button) }
+}
+
 // Waits until the knots have slid into place.
 pub fn go_under(tab: BrowserTab) {
   tab.click("Look under the bog")

@@ -1,8 +1,8 @@
 // Touches the picture under the bog, on phones.
-import test_tabs { BrowserTab, css }
+import test_tabs { BoundingBox, BrowserTab, css }
 import ../picture/brush { Point }
 import ../picture/cutting
-import ../playing { finish_kindly, go_under, open_phone, touch }
+import ../playing { finish_any_way, finish_kindly, go_under, open_phone, touch }
 import ../rules/bog { Bog, BogNumber }
 import ../rules/subjects { Subject }
 
@@ -30,4 +30,52 @@ test "touching the top of the knot that's nearest to New bog points at it, and k
   expect tab.is_visible("Come back up") and tab.is_focused("the electric")
   tab.reload()
   expect tab.texts(css(".farewell h2")) == ["Good company"]
+}
+
+// The top and foot of a knot, which is 9 pixels across, and then each edge of its label.
+fn edges(knot: Point, label: BoundingBox) -> List<Point> {
+  middle = Point { x: label.x + label.width / 2.0, y: label.y + label.height / 2.0 }
+  [
+    Point { ..knot, y: knot.y - 4.5 },
+    Point { ..knot, y: knot.y + 4.5 },
+    Point { ..middle, x: label.x + 1.0 },
+    Point { ..middle, x: label.x + label.width - 1.0 },
+    Point { ..middle, y: label.y + label.height - 1.0 },
+  ]
+}
+
+test "on any phone, a touch on a knot or its label points at that subject, and at nothing else" {
+  set_time_limit(5m)
+  (width, height) = each((320, 553), (375, 667), (390, 844), (640, 320), (844, 390))
+  bog = width + height
+  tab = open_phone(width, height, bog: bog)
+  finish_any_way(tab)
+  go_under(tab)
+  tab.scroll_by(css(".gauges"), 0, -200)
+  places = knots(tab, bog)
+  subjects = Bog.numbered(bog).layout
+  labels = tab.bounding_boxes(css(".tussock .tag"))
+  tab.set_frame_rate(1)
+
+  // The subjects take turns, so that each touch has to move the focus.
+  for edge in 0..5 {
+    for spot, subject in subjects {
+      point = edges(places[Int(subject)], labels[spot])[edge]
+      touch(tab, point.x, point.y)
+      expect tab.texts(css(":focus .name")) == [subject.label]
+    }
+  }
+}
+
+// A finger is wider than the point that a test touches.
+test "on any upright phone, the title's buttons keep well away from the knots" {
+  set_time_limit(2m)
+  tab = open_phone(375, 667)
+  finish_kindly(tab)
+  go_under(tab)
+  for height in 553..=953 by 50 {
+    tab.resize(320, height)
+    button = tab.bounding_box("New bog")
+    expect knots(tab, 7).all(knot => knot.y - (button.y + button.height) >= 20.0)
+  }
 }
