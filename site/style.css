@@ -123,7 +123,7 @@ button.tussock.open, button.gate.open { cursor: pointer; }
 
 .truth {
   position: absolute;
-  inset: 92% 0.5rem auto;
+  inset: min(92%, 100% - 2.5em) 0.5rem auto;
   margin: 0;
   color: #ffe3c2;
   font-size: clamp(13px, 2.3cqw, 22px);
@@ -397,15 +397,20 @@ dialog.help > p { margin-top: 0.8rem; }
   .over:not(.under) .tussock { display: none; }
   .panel { border-left: 0; }
 
-  /* The title and its buttons move up into the sky. */
+  /* The title and its buttons move up into the sky. Only the buttons take a touch. */
   .panel > header {
     position: absolute;
     inset: 0 0 auto;
     padding: 0.3rem 0.4rem 1rem 0.9rem;
     background: linear-gradient(rgb(10 14 26 / 0.75), transparent);
+    pointer-events: none;
   }
 
-  .panel > header button { color: var(--cream); }
+  .panel > header button { color: var(--cream); pointer-events: auto; }
+
+  /* Under the bog there's no sky, so the picture moves down to keep its knots from those buttons. */
+  .stage.under { margin-top: 1.75rem; }
+
   .refusal { top: 2.8rem; }
   .legend, .openness { display: none; }
 }

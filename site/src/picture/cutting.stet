@@ -15,6 +15,10 @@ pub const surface = 0.085
 pub const event_place = Point { x: 0.5, y: 0.885 }
 
 const widest_row = 5
+
+// Firm ground takes two rows. On a phone, a label of two lines has to fit between their knots.
+const row_gap = 0.115
+
 const ember = hex(0xff8a50)
 
 table depth(ground: Ground) -> F64 {
@@ -38,7 +42,7 @@ pub fn lay_out(history: History) -> List<Point> {
     for at, subject in layer {
       places[Int(subject)] = Point {
         x: 0.5 + (F64(at % across) - F64(across - 1) / 2.0) * 0.19,
-        y: depth(ground) + F64(at / across) * 0.09,
+        y: depth(ground) + F64(at / across) * row_gap,
       }
     }
   }

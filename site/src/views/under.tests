@@ -44,8 +44,12 @@ fn edges(knot: Point, label: BoundingBox) -> List<Point> {
   ]
 }
 
+fn is_within(point: Point, box: BoundingBox) -> Bool {
+  box.x < point.x < box.x + box.width and box.y < point.y < box.y + box.height
+}
+
 test "on any phone, a touch on a knot or its label points at that subject, and at nothing else" {
-  set_time_limit(5m)
+  set_time_limit(3m)
   (width, height) = each((320, 553), (375, 667), (390, 844), (640, 320), (844, 390))
   bog = width + height
   tab = open_phone(width, height, bog: bog)
@@ -53,17 +57,17 @@ test "on any phone, a touch on a knot or its label points at that subject, and a
   go_under(tab)
   tab.scroll_by(css(".gauges"), 0, -200)
   places = knots(tab, bog)
-  subjects = Bog.numbered(bog).layout
   labels = tab.bounding_boxes(css(".tussock .tag"))
-  tab.set_frame_rate(1)
+  rest = tab.bounding_boxes(css(".panel button, .legend, .truth"))
+  for spot, subject in Bog.numbered(bog).layout {
+    points = edges(places[Int(subject)], labels[spot])
+    others = labels[..spot] + labels[spot + 1..] + rest
+    expect not points.any(point => others.any(box => is_within(point, box)))
 
-  // The subjects take turns, so that each touch has to move the focus.
-  for edge in 0..5 {
-    for spot, subject in subjects {
-      point = edges(places[Int(subject)], labels[spot])[edge]
-      touch(tab, point.x, point.y)
-      expect tab.texts(css(":focus .name")) == [subject.label]
-    }
+    // A touch takes half a second, so the subjects share out the edges.
+    point = points[spot % points.size]
+    touch(tab, point.x, point.y)
+    expect tab.texts(css(":focus .name")) == [subject.label]
   }
 }
 
