@@ -1,5 +1,5 @@
 import test_tabs { css }
-import ../playing { gauges, open_bog, raise }
+import ../playing { finish_kindly, gauges, open_bog, raise }
 
 with test_tabs
 
@@ -30,6 +30,29 @@ test "a walk that's under way is only given up when you say so" {
   tab.click("New bog")
   tab.click("Give it up")
   expect gauges(tab) == ["2", "15"] and tab.address() != "/?bog=7"
+}
+
+test "a finished walk is only erased when you say so" {
+  set_time_limit(2m)
+  tab = open_bog()
+  finish_kindly(tab)
+  said = tab.texts(css(".exchange"))
+  tab.click("New bog")
+  expect tab.is_visible("Erase this finished walk?")
+  if each(true, false) { tab.click("Keep it") } else { tab.press("escape") }
+
+  expect tab.texts(css(".exchange")) == said
+  tab.reload()
+  expect tab.texts(css(".exchange")) == said and tab.texts(css(".farewell h2")) == ["Good company"]
+  tab.click("New bog")
+  tab.click("Erase it")
+  expect gauges(tab) == ["2", "15"] and tab.address() != "/?bog=7"
+}
+
+test "on the near bank, New bog asks nothing" {
+  tab = open_bog()
+  tab.click("New bog")
+  expect tab.count(css("dialog")) == 0 and tab.address() != "/?bog=7"
 }
 
 test "the sound begins off, and the walk goes on with it on" {
