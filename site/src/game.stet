@@ -161,6 +161,8 @@ fn open(diary: Diary) {
   @pointed_at = none
 }
 
+pub fn has_moved() -> Bool { not @walk.exchanges.is_empty() }
+
 pub fn begin_again() {
   if had_to_catch_up() { return }
   open(Diary { bog: @walk.bog.number })

@@ -50,7 +50,9 @@ pub fn finish_kindly(tab: BrowserTab) {
 }
 
 pub fn finish_any_way(tab: BrowserTab) {
-  for _ in 0..6 { raise(tab, [tab.texts(css(".tussock.open .name")).reversed()[0]]) }
+  for _ in 0..6 {
+    raise(tab, [tab.texts(css(".tussock.open .name")).reversed()[0]])
+  }
 
   for button in ["Go to the gate", "Walk him around it"] { tab.click(button) }
 }

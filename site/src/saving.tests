@@ -59,7 +59,10 @@ fn perform(tab: BrowserTab, act: Act, edit progress: Progress) {
     }
     :new_bog => {
       tab.click("New bog")
-      if progress.steps > 0 and not progress.is_over { tab.click("Give it up") }
+      if progress.steps > 0 {
+        tab.click(if progress.is_over { "Erase it" } else { "Give it up" })
+      }
+
       progress = Progress {}
     }
   }

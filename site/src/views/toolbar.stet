@@ -30,12 +30,15 @@ view Tool(label: Str, icon: icons.Drawing, on.press) {
 action leave_bog() {
   skip if running
 
-  if not game.walk.exchanges.is_empty() and not game.is_over {
+  if game.has_moved() and not game.is_over {
     detail = "You'll set out again with another family's history."
     is_sure =
       await dialog.confirm("Give up this walk?", detail, accept: "Give it up", decline: "Walk on")
     if not is_sure { return }
   }
 
-  game.begin_another()
+  give_up_walk()
 }
+
+// app.stet claims when this may be called.
+fn give_up_walk() { game.begin_another() }
