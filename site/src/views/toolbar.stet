@@ -30,14 +30,22 @@ view Tool(label: Str, icon: icons.Drawing, on.press) {
 action leave_bog() {
   skip if running
 
-  if game.has_moved() and not game.is_over {
-    detail = "You'll set out again with another family's history."
-    is_sure =
-      await dialog.confirm("Give up this walk?", detail, accept: "Give it up", decline: "Walk on")
-    if not is_sure { return }
-  }
+  if not game.has_moved() or await is_sure() { give_up_walk() }
+}
 
-  give_up_walk()
+fn is_sure() -> Bool {
+  if game.is_over {
+    detail = "Its talk and its ending will go, and you'll set out with another family's history."
+    await dialog.confirm(
+      "Erase this finished walk?",
+      detail,
+      accept: "Erase it",
+      decline: "Keep it",
+    )
+  } else {
+    detail = "You'll set out again with another family's history."
+    await dialog.confirm("Give up this walk?", detail, accept: "Give it up", decline: "Walk on")
+  }
 }
 
 // app.stet claims when this may be called.
