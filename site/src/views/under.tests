@@ -1,5 +1,5 @@
-// Touches the picture under the bog, on phones.
-import test_tabs { BoundingBox, BrowserTab, css }
+// The picture under the bog and the buttons after an ending, under a finger.
+import test_tabs { BoundingBox, BrowserTab, css, wait }
 import ../picture/brush { Point }
 import ../picture/cutting
 import ../playing { finish_any_way, finish_kindly, go_under, open_phone, touch }
@@ -82,4 +82,20 @@ test "on any upright phone, the title's buttons keep well away from the knots" {
     button = tab.bounding_box("New bog")
     expect knots(tab, 7).all(knot => knot.y - (button.y + button.height) >= 20.0)
   }
+}
+
+test "a second tap where Come back up was looks under the bog again" {
+  set_time_limit(2m)
+  (width, height) = each((375, 667), (360, 740))
+  tab = open_phone(width, height)
+  finish_kindly(tab)
+  go_under(tab)
+  before = tab.bounding_boxes(css(".onward button"))
+  for _ in 0..2 {
+    touch(tab, before[0].x + before[0].width / 2.0, before[0].y + before[0].height / 2.0)
+    wait(600ms)
+  }
+
+  expect tab.address() == "/?bog=7" and tab.is_visible("Come back up")
+  expect tab.bounding_boxes(css(".onward button")) == before
 }
