@@ -2,7 +2,7 @@
 import test_tabs { BoundingBox, BrowserTab, css, wait }
 import ../picture/brush { Point }
 import ../picture/cutting
-import ../playing { finish_any_way, finish_kindly, go_under, open_phone, touch }
+import ../playing { finish_any_way, finish_kindly, go_under, open_bog, open_phone, touch }
 import ../rules/bog { Bog, BogNumber }
 import ../rules/subjects { Subject }
 
@@ -98,4 +98,27 @@ test "a second tap where Come back up was looks under the bog again" {
 
   expect tab.address() == "/?bog=7" and tab.is_visible("Come back up")
   expect tab.bounding_boxes(css(".onward button")) == before
+}
+
+// The last two are too short for the page, which has to be scrolled to its buttons.
+const windows = [
+  (280, 653), (320, 553), (360, 740), (375, 667), (390, 844), (430, 932), (768, 1024), (640, 320),
+  (844, 390), (1024, 600), (1360, 820), (568, 320), (240, 320),
+]
+
+test "at any size, the buttons after an ending keep their places as you look under and come up" {
+  set_time_limit(5m)
+  tab = if each(true, false) { open_phone(375, 667) } else { open_bog() }
+  finish_kindly(tab)
+  for (width, height) in windows {
+    tab.resize(width, height)
+    tab.focus("Another bog")
+    places = tab.bounding_boxes(css(".onward button"))
+    for button in ["Look under the bog", "Come back up"] {
+      tab.click(button)
+      wait(300ms)
+      expect tab.bounding_boxes(css(".onward button")) == places
+      expect not tab.overflows_horizontally(css(".onward, .onward button"))
+    }
+  }
 }
