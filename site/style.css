@@ -306,7 +306,11 @@ button.tussock.open, button.gate.open { cursor: pointer; }
 }
 
 .onward > * { flex: 1 1 auto; }
-.onward .look { flex-basis: 100%; }
+
+/* After an ending the buttons' places don't depend on their words, so that a second press on the
+   one that changes never lands on one that erases the walk. */
+.onward.ended { display: grid; grid-template-columns: 1fr 1fr; }
+.ended .look { grid-column: 1 / -1; }
 
 dialog { background: var(--peat); color: var(--cream); }
 dialog.at-gate { width: min(46rem, 100vw - 1rem); max-width: none; }
@@ -379,8 +383,10 @@ dialog.help > p { margin-top: 0.8rem; }
   .asides { padding: 0.3rem 0.9rem; }
   .exchange { gap: 0.15rem; margin-top: 0.7rem; padding-top: 0.7rem; }
   .him { font-size: 1rem; }
-  .onward .look { flex-basis: auto; }
   .onward button { padding-inline: 0.5rem; }
+  .onward.ended { grid-template-columns: 1.4fr 1fr 1fr; gap: 0.4rem; padding-block: 0.3rem; }
+  .ended .look { grid-column: auto; }
+  .ended button { min-width: 0; height: 44px; padding: 0 0.2rem; line-height: 1.15; white-space: normal; }
 }
 
 /* On a phone that's on its side, the whole bog fits the window, so that there's no scrolling. */

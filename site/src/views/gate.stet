@@ -58,7 +58,7 @@ pub view Farewell(parting: Parting) {
 // What there is to do next, apart from taking a step.
 pub view Onward() {
   if game.is_over {
-    <footer class="onward">
+    <footer class="onward ended">
       <button class="primary look" on.click={game.look_under(not game.is_under)}>
         if game.is_under { "Come back up" } else { "Look under the bog" }
       </button>

@@ -100,10 +100,10 @@ test "a second tap where Come back up was looks under the bog again" {
   expect tab.bounding_boxes(css(".onward button")) == before
 }
 
-// The last two are too short for the page, which has to be scrolled to its buttons.
+// The last three are too short for the page, which has to be scrolled to its buttons.
 const windows = [
   (280, 653), (320, 553), (360, 740), (375, 667), (390, 844), (430, 932), (768, 1024), (640, 320),
-  (844, 390), (1024, 600), (1360, 820), (568, 320), (240, 320),
+  (844, 390), (1024, 600), (1360, 820), (568, 320), (568, 232), (240, 320),
 ]
 
 test "at any size, the buttons after an ending keep their places as you look under and come up" {
