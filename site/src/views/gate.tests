@@ -45,6 +45,35 @@ test "naming the wrong thing is denied" {
   expect tab.has_text(css(".epilogue"), "Whatever is down there will keep.")
 }
 
+test "you name it in your own voice, while he and the caption keep theirs" {
+  set_time_limit(2m)
+  tab = open_bog()
+  tab.visit("/?bog=9")
+  tab.set_frame_rate(4)
+  raise(tab, [
+    "the forge", "Cousin Davy", "the wireless", "his bicycle", "the dry summer", "Aunt Peg",
+  ])
+  tab.click("Go to the gate")
+  suspect(tab, ["your mother", "the chapel", "the winter he left", "a bad fall"])
+  tab.click("Name it")
+  if each(false, true) { tab.reload() }
+  expect tab.texts(css(".farewell .you"))
+    == ["“Mam, the chapel and the winter you moved away. It was a bad fall. Wasn't it?”"]
+  expect ending(tab) == ["Out of the ground"]
+  expect tab.has_text(css(".reply"), "with your mother at the top of it")
+  tab.click("Look under the bog")
+  expect tab.texts(css(".truth"))
+    == ["Your mother, the chapel and the winter he left. It was a bad fall."]
+}
+
+test "a wrong guess is in your own voice too" {
+  tab = at_gate(kind_way, ["your father", "the mill", "the flood", "a fire"])
+  tab.click("Name it")
+  expect tab.texts(css(".farewell .you"))
+    == ["“Dad, the mill and the flood. It was a fire. Wasn't it?”"]
+  expect ending(tab) == ["The wrong grave"]
+}
+
 test "half a guess can't be named, but three subjects are enough to walk him around it" {
   tab = at_gate(kind_way, the_truth[..3])
   expect tab.is_disabled("Name it")
