@@ -1,7 +1,8 @@
 import ../rules/bog { Bog, BogNumber, bog_count }
 import ../rules/history { Event, Ground, Tie }
-import ../rules/subjects { Trouble }
+import ../rules/subjects { Trouble, of_kind }
 import ../rules/talk
+import ./endings
 
 // The words by which a listener would know that a subject had come up.
 fn keywords(subject: Subject) -> List<Str> {
@@ -94,6 +95,28 @@ test "a painful fact's words are about its own trouble, and no other" {
 
   for subject in [event.person, event.place, event.time] {
     expect troubles_in(words(:confession(trouble, subject))) == [trouble]
+  }
+}
+
+// The labels are the page's words to you. Said to him, "your mother" would be his own, and "he"
+// would be someone else.
+fn is_said_to_him(line: Str) -> Bool {
+  lower = " {line.lower_ascii()}"
+  not ["your mother", "your father", " he ", " him", " his "].any(it => lower.contains(it))
+}
+
+test "all that you say is in your own voice, and a naming has just what you marked" {
+  expect Subject.all.all(subject => is_said_to_him(small_talk.question(subject)))
+  for person in of_kind(:person) {
+    for place in of_kind(:place) {
+      for time in of_kind(:time) {
+        for trouble in Trouble.all {
+          line = endings.last_words(:name_it(Event { person, place, time, trouble }))
+          expect mentioned(line) == [person, place, time] and troubles_in(line) == [trouble]
+          expect is_said_to_him(line)
+        }
+      }
+    }
   }
 }
 
