@@ -1,18 +1,30 @@
 // The words for the choice at the gate, and for what comes of it.
 import ../rules/ending { Choice, Ending }
 import ../rules/history { Event }
+import ../rules/subjects { Subject }
 import ./speech { capitalized }
 
-pub fn summary(event: Event) -> Text {
-  three = "{capitalized(event.person.label)}, {event.place.label} and {event.time.label}"
-  "{three}. It was {event.trouble.label}."
-}
+// The page's own caption for what happened.
+pub fn summary(event: Event) -> Text { describe(event, subject => subject.label) }
 
 pub fn last_words(choice: Choice) -> Text {
   match choice {
-    :name_it(event) => "{summary(event)} Wasn't it?"
+    :name_it(event) => "{describe(event, in_your_voice)} Wasn't it?"
     :walk_around(_) => "Will I put the kettle on?"
   }
+}
+
+fn describe(event: Event, name: fn(Subject) -> Text) -> Text {
+  three = "{capitalized(name(event.person))}, {name(event.place)} and {name(event.time)}"
+  "{three}. It was {event.trouble.label}."
+}
+
+// What you call a person, a place or a time when you speak to him.
+table in_your_voice(subject: Subject) -> Text {
+  :mother => "Mam"
+  :father => "Dad"
+  :winter => "the winter you moved away"
+  else    => subject.label
 }
 
 pub table title(ending: Ending) -> Str {
