@@ -122,3 +122,33 @@ test "a follow-up at two links gives a lead, and a silence gives none" {
   expect tab.texts(css(".leads p")).map(lead => Text(lead.cut(':').0))
     == ["From the wireless", "From cutting turf"]
 }
+
+test "a lead that names two times strikes out the other four" {
+  tab = open_bog()
+  tab.visit("/?bog=30")
+  tab.set_frame_rate(4)
+  raise(tab, ["the winter he left"])
+  if each(true, false) { raise(tab, ["Cousin Davy"]) } else { tab.click("Ask after Cousin Davy") }
+
+  tab.click("Notebook")
+  expect struck(tab, 3) == ["the winter he left", "the big wind", "the electric", "the comet"]
+  expect mark_on(tab, "the flood") == "1–3" and mark_on(tab, "the dry summer") == "1–3"
+  expect ["the big wind", "the electric", "the comet"].all(time => mark_on(tab, time) is none)
+}
+
+test "what a lead of two times strikes out can settle an earlier lead" {
+  tab = open_bog()
+  tab.visit("/?bog=987")
+  tab.set_frame_rate(4)
+  raise(tab, ["Aunt Peg", "curlews"])
+  tab.click("Notebook")
+  expect tab.texts(css(".leads p")) == ["From curlews: your father or the flood."]
+  expect struck(tab, 3).is_empty()
+  raise(tab, ["Big Col"])
+  tab.click("Notebook")
+  expect struck(tab, 3) == ["the winter he left", "the flood", "the dry summer", "the electric"]
+  expect mark_on(tab, "the flood") == "2–3" and mark_on(tab, "your father") == "1"
+  expect struck(tab, 1) == ["your mother", "Aunt Peg", "Cousin Davy", "Nan Tully", "Big Col"]
+  expect tab.texts(css(".leads p"))
+    == ["From curlews: your father.", "From Big Col: the big wind or the comet."]
+}
