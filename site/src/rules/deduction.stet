@@ -21,8 +21,9 @@ pub fn chart(exchanges: [Exchange]) -> Chart {
     if exchanges.all(it => agrees_with(history, it)) { allows(result, history) }
   }
 
-  // It has drawn every conclusion that these two rules give.
+  // It has drawn every conclusion that these three rules give.
   claim every exchange in exchanges { has_used_clue(result, exchange) }
+  claim every exchange in exchanges { has_used_lead(result, exchange) }
   claim every subject: Subject { has_counted_off(result, subject) }
 
   var known = Chart { rows: Subject.all.map(_ => Ground.all) }
@@ -120,6 +121,15 @@ spec fn has_used_clue(chart: Chart, exchange: Exchange) -> Bool {
   if exchange.ground.links is some(links) and exchange.mentions() is [x, y] {
     (may_be_at(chart, x, links - 1) or must_be_at(chart, y, links - 1))
       and (may_be_at(chart, y, links - 1) or must_be_at(chart, x, links - 1))
+  }
+}
+
+// When a lead names two of one kind, the other four can't be at 1 link.
+spec fn has_used_lead(chart: Chart, exchange: Exchange) -> Bool {
+  if exchange.ground.links == 2 and exchange.mentions() is [x, y] and x.kind == y.kind {
+    every other: Subject {
+      other.kind != x.kind or other == x or other == y or not may_be_at(chart, other, 1)
+    }
   }
 }
 

@@ -1,3 +1,4 @@
+import random
 import ./bog { Bog, BogNumber, Spot }
 import ./moves { make_a_move }
 import ./subjects { Kind, of_kind }
@@ -41,6 +42,9 @@ fn Pencil.note(edit self, exchange: Exchange) {
   if links == 9 { return }
   if not @could_be(x, links - 1) { @keep(y, [links - 1]) }
   if not @could_be(y, links - 1) { @keep(x, [links - 1]) }
+  if links == 2 and x.kind == y.kind {
+    for other in of_kind(x.kind).filter(it => it != x and it != y) { @keep(other, [2, 3, 4, 9]) }
+  }
 }
 
 fn Pencil.count_off(edit self, kind: Kind) {
@@ -64,6 +68,14 @@ fn pencilled(exchanges: [Exchange]) -> Pencil {
   pencil
 }
 
+fn expect_same_as_pencil(walk: Walk) {
+  (known, pencil) = (chart(walk.exchanges), pencilled(walk.exchanges))
+  for subject in Subject.all {
+    expect pencil.links.get(subject) == known.grounds(subject).map(it => it.links else 9)
+    expect known.grounds(subject).has(walk.bog.history.ground(subject))
+  }
+}
+
 test "the chart has all that the pencil finds, no more, and always the truth" (
   number: BogNumber,
   turns: [u8; 18],
@@ -72,9 +84,24 @@ test "the chart has all that the pencil finds, no more, and always the truth" (
   var walk = Walk(Bog.numbered(number))
   for turn in turns[Int(moves) % turns.size..] { make_a_move(edit walk, turn) }
 
-  (known, pencil) = (chart(walk.exchanges), pencilled(walk.exchanges))
-  for subject in Subject.all {
-    expect pencil.links.get(subject) == known.grounds(subject).map(it => it.links else 9)
-    expect known.grounds(subject).has(walk.bog.history.ground(subject))
+  expect_same_as_pencil(walk)
+}
+
+// Few walks have a lead of one kind that nothing else settles, so this goes looking for them.
+test "the chart matches the pencil after each lead that names two of one kind" {
+  set_time_limit(2m)
+  var tried = 0
+  for number in 1..=1000 {
+    var walk = Walk(Bog.numbered(number)), rng = random.new(number)
+    for _ in 0..8 {
+      make_a_move(edit walk, rng.below(256))
+      last = walk.exchanges.last() else continue
+      if last.ground == :sore and last.mentions() is [x, y] and x.kind == y.kind {
+        expect_same_as_pencil(walk)
+        tried += 1
+      }
+    }
   }
+
+  expect tried >= 50
 }
