@@ -55,13 +55,16 @@ fn Chart.narrowed(self, exchanges: [Exchange]) -> Chart {
       result.grounds(subject).has(ground)
         == (@grounds(subject).has(ground)
           and @fits_kind(subject, ground)
-          and exchanges.all(it => @fits_exchange(subject, ground, it)))
+          and exchanges.all(it => @fits_exchange(subject, ground, it))
+          and exchanges.all(it => fits_lead(subject, ground, it)))
     }
   }
 
   rows = Subject.all.map(subject => {
     @grounds(subject).filter(ground => {
-      @fits_kind(subject, ground) and exchanges.all(it => @fits_exchange(subject, ground, it))
+      @fits_kind(subject, ground)
+        and exchanges.all(it => @fits_exchange(subject, ground, it))
+        and exchanges.all(it => fits_lead(subject, ground, it))
     })
   })
 
@@ -90,6 +93,13 @@ fn Chart.fits_exchange(self, subject: Subject, ground: Ground, exchange: Exchang
   nearer = exchange.ground.tremor + 1
   other = if subject == first { second } else { first }
   ground == :firm or ground.tremor == nearer or @grounds(other).any(it => it.tremor == nearer)
+}
+
+// One of a lead's two is at 1 link. So if they're of one kind, no other of that kind is.
+fn fits_lead(subject: Subject, ground: Ground, exchange: Exchange) -> Bool {
+  if ground != :raw or exchange.ground != :sore { return true }
+  [first, second] = exchange.mentions() else return true
+  subject == first or subject == second or subject.kind != first.kind or subject.kind != second.kind
 }
 
 // What you felt and heard in this exchange is so in this history.
@@ -157,6 +167,12 @@ proof fn narrowing_is_safe(known: Chart, exchanges: [Exchange], history: History
   } by {
     truth_fits_exchange(known, history, subject, it)
   }
+
+  prove every subject: Subject {
+    every it in exchanges { fits_lead(subject, history.ground(subject), it) }
+  } by {
+    truth_fits_lead(history, subject, it)
+  }
 }
 
 proof fn truth_fits_kind(known: Chart, history: History, subject: Subject) {
@@ -171,6 +187,11 @@ proof fn truth_fits_kind(known: Chart, history: History, subject: Subject) {
 proof fn truth_fits_exchange(known: Chart, history: History, subject: Subject, exchange: Exchange) {
   require allows(known, history) and agrees_with(history, exchange)
   claim known.fits_exchange(subject, history.ground(subject), exchange)
+}
+
+proof fn truth_fits_lead(history: History, subject: Subject, exchange: Exchange) {
+  require agrees_with(history, exchange)
+  claim fits_lead(subject, history.ground(subject), exchange)
 }
 
 // A chart that a round leaves as it was has had all that the rules can give.

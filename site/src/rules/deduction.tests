@@ -93,7 +93,7 @@ test "the chart matches the pencil after each lead that names two of one kind" {
   var tried = 0
   for number in 1..=1000 {
     var walk = Walk(Bog.numbered(number)), rng = random.new(number)
-    for _ in 0..8 {
+    for _ in 0..20 {
       make_a_move(edit walk, rng.below(256))
       last = walk.exchanges.last() else continue
       if last.ground == :sore and last.mentions() is [x, y] and x.kind == y.kind {

@@ -26,7 +26,8 @@ pub view Help(on.close) {
       "He never lies. From 2 to 4 links he mentions two, and at least one of them is a link nearer. "
       "Whatever he mentions on firm ground is firm too. A dashed mark shows how many links a "
       "subject might be, and pointing at a tussock shows what he has tied it to. The notebook "
-      "strikes out whatever can't be at 1 link."
+      "strikes out suspects that can't be at 1 link, though a careful player can sometimes rule out "
+      "more."
     </p>
     <p class="following-up">
       <strong>"Follow up. "</strong>

@@ -17,6 +17,7 @@ test "the help gives the figures that the walk goes by" {
 
   expect tab.has_text(css(".following-up"), "You have 3 follow-ups, and they take no light.")
   expect tab.has_text(css(".saying-nothing"), "His trust rises by 2,")
+  expect tab.has_text(css(".help"), "a careful player can sometimes rule out more.")
   tab.click("Close")
   expect tab.count(css("dialog")) == 0
 }
