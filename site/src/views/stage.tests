@@ -1,7 +1,7 @@
 import random
-import test_tabs { BoundingBox, BrowserTab, css }
+import test_tabs { BoundingBox, BrowserTab, css, wait }
 import ../picture/places
-import ../playing { mark_on, offers, open_bog, raise }
+import ../playing { mark_on, offers, open_bog, open_phone, raise }
 import ../rules/bog { Spot, all_spots }
 
 with test_tabs
@@ -151,4 +151,33 @@ test "on a phone, the walkers and every move are in view, at the start and after
     if offers(tab).last() is some(move) { tab.click(move) }
     expect_all_in_view(tab, width, height)
   }
+}
+
+fn is_inside(part: BoundingBox, whole: BoundingBox) -> Bool {
+  whole.x <= part.x
+    and part.x + part.width <= whole.x + whole.width
+    and whole.y <= part.y
+    and part.y + part.height <= whole.y + whole.height
+}
+
+fn window(width: Int, height: Int) -> BoundingBox {
+  BoundingBox { x: 0.0, y: 0.0, width: F64(width), height: F64(height) }
+}
+
+test "on a short phone, the follow-ups are in the window with the bog, and the talk scrolls alone" {
+  set_time_limit(2m)
+  (width, height) = each((375, 553), (320, 568))
+  tab = open_phone(width, height)
+  raise(tab, ["curlews", "the forge"])
+  wait(1s)
+  expect offers(tab) == ["Ask after Cousin Davy", "Ask after the wireless", "Say nothing"]
+  expect tab.texts(css(".exchange:last-child .you")) == ["“What was the forge like?”"]
+  parts = tab.bounding_boxes(css(".tag, .gauge, .exchange:last-child .you, .asides button"))
+  expect parts.size == 27 + 1 + 3 + 1 + 3
+  expect parts.all(part => is_inside(part, window(width, height)))
+
+  talk = tab.bounding_box(css(".conversation"))
+  tab.scroll_by(css(".conversation"), 0, tab.bounding_box(css(".confidence")).y - talk.y - 2.0)
+  expect is_inside(tab.bounding_box(css(".confidence q")), talk)
+  expect tab.bounding_box(css("body")).y == 0.0
 }
