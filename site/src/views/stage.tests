@@ -1,7 +1,7 @@
 import random
 import test_tabs { BoundingBox, BrowserTab, css, wait }
 import ../picture/places
-import ../playing { mark_on, offers, open_bog, open_phone, raise }
+import ../playing { go_under, mark_on, offers, open_bog, open_phone, raise }
 import ../rules/bog { Spot, all_spots }
 
 with test_tabs
@@ -20,7 +20,16 @@ test "on a phone, the mark underfoot waits until you step away, and isn't on the
 
 // Takes ten steps at random, in a different bog at each size of window, and looks after each one.
 fn wander(look: fn(BrowserTab)) {
-  (width, height) = each((320, 568), (375, 667), (390, 844), (844, 390), (768, 1024), (1360, 820))
+  (width, height) = each(
+    (320, 553),
+    (320, 568),
+    (375, 553),
+    (375, 667),
+    (390, 844),
+    (844, 390),
+    (768, 1024),
+    (1360, 820),
+  )
   tab = open_bog()
   tab.resize(width, height)
   tab.visit("/?bog={width}")
@@ -180,4 +189,58 @@ test "on a short phone, the follow-ups are in the window with the bog, and the t
   tab.scroll_by(css(".conversation"), 0, tab.bounding_box(css(".confidence")).y - talk.y - 2.0)
   expect is_inside(tab.bounding_box(css(".confidence q")), talk)
   expect tab.bounding_box(css("body")).y == 0.0
+}
+
+// A line of his answer is 23.2 pixels tall.
+const three_lines = 69.6
+
+fn expect_fits_upright(tab: BrowserTab, width: Int, height: Int) {
+  parts = "body, canvas, .tag, .tag > b, .truth, .gauge, .conversation, .panel button"
+  expect tab.bounding_boxes(css(parts)).all(part => is_inside(part, window(width, height)))
+  expect tab.bounding_box(css(".conversation")).height >= three_lines
+  expect not tab.overflows_horizontally(css("html, .gauges, .asides, .onward"))
+
+  // No button of the panel's lies over another, or over the bog's labels, the gauges or the talk.
+  boxes = tab.bounding_boxes(css(".panel button"))
+  rest = tab.bounding_boxes(css(".tag, .gauge, .conversation"))
+  for at, button in boxes {
+    expect not (boxes[..at] + rest).any(it => it.overlaps(button))
+  }
+}
+
+test "on any upright phone, all that there is to see and press is in the window, from first to last" {
+  set_time_limit(3m)
+  (width, height) = each((320, 553), (375, 553), (430, 553), (360, 600), (320, 655), (320, 761))
+  tab = if height == 600 { open_bog() } else { open_phone(width, height) }
+  tab.resize(width, height)
+  expect_fits_upright(tab, width, height)
+
+  // The last of these has both follow-ups, a silence and the gate on offer.
+  for subject in [
+    "the forge", "cutting turf", "the school", "boats", "the wireless", "the station",
+  ] {
+    raise(tab, [subject])
+    wait(500ms)
+    expect_fits_upright(tab, width, height)
+    first_line = tab.bounding_box(css(".exchange:last-child .you"))
+    expect is_inside(first_line, tab.bounding_box(css(".conversation")))
+  }
+
+  tab.tap(css(".gate .tag"))
+  tab.click("Walk him around it")
+  expect_fits_upright(tab, width, height)
+  go_under(tab)
+  expect_fits_upright(tab, width, height)
+}
+
+test "a short phone has the labels as large and as far apart as a taller one" {
+  tab = open_phone(320, 640)
+  labels = tab.bounding_boxes(css(".tag"))
+  tab.resize(320, 553)
+  wait(2s)
+  shorter = tab.bounding_boxes(css(".tag"))
+  for at, label in shorter {
+    expect (label.y - shorter[0].y - (labels[at].y - labels[0].y)).abs() < 0.1
+    expect label.height == labels[at].height
+  }
 }
