@@ -22,8 +22,11 @@ body { margin: 0; background: var(--peat); }
   color: var(--cream);
 }
 
-.stage { position: relative; overflow: hidden; container-type: size; }
+.stage { position: relative; overflow: hidden; }
 .stage canvas { position: absolute; inset: 0; width: 100%; height: 100%; }
+
+/* The canvas and the buttons both lay the bog out in this box. */
+.picture { position: absolute; inset: auto 0 0; height: 100%; container-type: size; }
 
 /* Each kind of ground has one color, here and on the canvas. */
 .raw { --ground: #ff7a66; }
@@ -123,7 +126,8 @@ button.tussock.open, button.gate.open { cursor: pointer; }
 
 .truth {
   position: absolute;
-  inset: min(92%, 100% - 2.5em) 0.5rem auto;
+  inset: auto 0.5rem 0;
+  min-height: 8%;
   margin: 0;
   color: #ffe3c2;
   font-size: clamp(13px, 2.3cqw, 22px);
@@ -429,6 +433,22 @@ dialog.help > p { margin-top: 0.8rem; }
   .onward.last-row { justify-self: end; z-index: 1; padding-block: 0; border: 0; }
   .last-row .hint { display: none; }
   .last-row button { height: 2rem; min-height: 0; }
+}
+
+/* A short phone gives up the top of the sky and some spacing, so that nothing is below the window
+   and the labels keep their room. */
+@media (max-height: 655px) and (orientation: portrait) {
+  .game { grid-template-rows: minmax(22rem, 60fr) minmax(0, 40fr); min-height: 34.5rem; }
+  .stage:not(.over) .picture { min-height: 24.5rem; }
+  .panel > header { padding-top: 0; }
+  .panel h1 { font-size: 1rem; }
+  .gauges { column-gap: 0.6rem; padding-top: 0.3rem; line-height: 1.2; white-space: nowrap; }
+  .panel [role=tab] { height: 2.5rem; min-height: 0; }
+  .asides { padding-block: 0.2rem; }
+
+  /* With the sky gone, this goes between the gate's label and the last row. */
+  .refusal { inset: calc(100% - 18.5rem) 0.3rem auto; font-size: 0.85rem; line-height: 1.1; }
+  .refusal span { padding-block: 0.2em; }
 }
 
 /* On a narrow stage a mark sits on its own mound, between the rings, and is cut down to its number.

@@ -93,7 +93,10 @@ fn paint_peat(brush: Brush) {
 
     if ground != :firm { brush.line(seam, 1.0, "rgb(243 234 211 / 0.1)") }
     brush.pen.fill_style = tremor.color(ground).css(0.9)
-    brush.pen.fill_text(narration.distance(ground), 8, y + 18.0)
+
+    // In a short picture, the caption stays above the layer's knots.
+    baseline = min(y + 18.0, depth(ground) * brush.height - 3.0)
+    brush.pen.fill_text(narration.distance(ground), 8, baseline)
   }
 
   for fleck in 0..220 {

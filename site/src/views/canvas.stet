@@ -19,6 +19,7 @@ fn animate(canvas: HTMLCanvasElement) {
   pen = canvas.get_context("2d") else return
   var motion = Motion.at_rest(game.walk)
   var last_frame = await Window.next_frame()
+  picture = document.query_selector("div#picture") else panic("the stage always has one")
   loop {
     now = await Window.next_frame()
     motion.advance(game.walk, (now - last_frame) / 1000.0, game.is_under)
@@ -29,7 +30,10 @@ fn animate(canvas: HTMLCanvasElement) {
     if is_still { motion = Motion.at_rest(game.walk, game.is_under) }
     time = if is_still { 0.0 } else { now / 1000.0 }
 
-    (width, height) = fit(canvas, pen)
+    // On a short phone the picture is taller than the canvas, and loses the top of its sky.
+    (width, shown) = fit(canvas, pen)
+    height = F64(picture.client_height)
+    pen.translate(0, shown - height)
     scene.paint(
       Brush { pen, width, height, time, dusk: motion.dusk },
       game.walk,

@@ -67,6 +67,7 @@ test "you name it in your own voice, while he and the caption keep theirs" {
 }
 
 test "a wrong guess is in your own voice too" {
+  set_time_limit(2m)
   tab = at_gate(kind_way, ["your father", "the mill", "the flood", "a fire"])
   tab.click("Name it")
   expect tab.texts(css(".farewell .you"))

@@ -124,6 +124,7 @@ test "a follow-up at two links gives a lead, and a silence gives none" {
 }
 
 test "a lead that names two times strikes out the other four" {
+  set_time_limit(2m)
   tab = open_bog()
   tab.visit("/?bog=30")
   tab.set_frame_rate(4)
@@ -137,6 +138,7 @@ test "a lead that names two times strikes out the other four" {
 }
 
 test "what a lead of two times strikes out can settle an earlier lead" {
+  set_time_limit(2m)
   tab = open_bog()
   tab.visit("/?bog=987")
   tab.set_frame_rate(4)

@@ -14,21 +14,23 @@ pub view Stage() {
 
   <section class="stage" class.over={game.is_over} class.under={game.is_under} aria-label="The bog">
     <Canvas/>
-    for spot in all_spots {
-      place = if game.is_under {
-        @buried[Int(game.walk.bog.layout[spot])]
-      } else {
-        places.tussock(spot)
+    <div id="picture" class="picture">
+      for spot in all_spots {
+        place = if game.is_under {
+          @buried[Int(game.walk.bog.layout[spot])]
+        } else {
+          places.tussock(spot)
+        }
+        <Tussock spot={spot} place={place}/>
       }
-      <Tussock spot={spot} place={place}/>
-    }
-    if game.is_under {
-      <p class="legend">
-        "Point at a subject to follow its chain. The filled knots are the ones you raised."
-      </p>
-      <p class="truth">{endings.summary(game.walk.bog.history.event)}</p>
-    }
-    if not game.is_over { <Gate/> }
+      if game.is_under {
+        <p class="legend">
+          "Point at a subject to follow its chain. The filled knots are the ones you raised."
+        </p>
+        <p class="truth">{endings.summary(game.walk.bog.history.event)}</p>
+      }
+      if not game.is_over { <Gate/> }
+    </div>
     <p class="refusal" role="status">
       if game.refusal is some(reach) { <span>{narration.refusal(reach)}</span> }
     </p>

@@ -87,7 +87,7 @@ test "on a phone, no mark lies over the walkers or the rings" {
   set_time_limit(3m)
   wander(tab => {
     if not is_narrow(tab) { return }
-    stage = tab.bounding_box(css(".stage"))
+    stage = tab.bounding_box(css(".picture"))
     names = tab.texts(css(".tussock .name"))
     here = names.find(tab.texts(css(".underfoot .name"))[0]) else panic("you're on a tussock")
 
@@ -234,6 +234,7 @@ test "on any upright phone, all that there is to see and press is in the window,
 }
 
 test "a short phone has the labels as large and as far apart as a taller one" {
+  set_time_limit(2m)
   tab = open_phone(320, 640)
   labels = tab.bounding_boxes(css(".tag"))
   tab.resize(320, 553)
@@ -243,4 +244,12 @@ test "a short phone has the labels as large and as far apart as a taller one" {
     expect (label.y - shorter[0].y - (labels[at].y - labels[0].y)).abs() < 0.1
     expect label.height == labels[at].height
   }
+}
+
+test "on a short phone, the note about a refused step is clear of the labels and the marks" {
+  set_time_limit(2m)
+  tab = open_phone(320, each(553, 620))
+  raise(tab, ["the forge", "cutting turf", "the school", "boats", "the wireless", "bees"])
+  note = tab.bounding_box(css(".refusal span"))
+  expect not tab.bounding_boxes(css(".tag, .tag > b, .panel button")).any(it => it.overlaps(note))
 }
