@@ -170,8 +170,6 @@ proof fn narrowing_is_safe(known: Chart, exchanges: [Exchange], history: History
 
   prove every subject: Subject {
     every it in exchanges { fits_lead(subject, history.ground(subject), it) }
-  } by {
-    truth_fits_lead(history, subject, it)
   }
 }
 
@@ -187,11 +185,6 @@ proof fn truth_fits_kind(known: Chart, history: History, subject: Subject) {
 proof fn truth_fits_exchange(known: Chart, history: History, subject: Subject, exchange: Exchange) {
   require allows(known, history) and agrees_with(history, exchange)
   claim known.fits_exchange(subject, history.ground(subject), exchange)
-}
-
-proof fn truth_fits_lead(history: History, subject: Subject, exchange: Exchange) {
-  require agrees_with(history, exchange)
-  claim fits_lead(subject, history.ground(subject), exchange)
 }
 
 // A chart that a round leaves as it was has had all that the rules can give.
