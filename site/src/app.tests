@@ -96,8 +96,7 @@ test "the gauge says how near he's ready to confide" {
 
 test "on a phone, a whole walk fits, and the story is shown from its beginning" {
   set_time_limit(2m)
-  tab = open_bog()
-  tab.resize(375, 667)
+  tab = open_bog(size: (375, 667))
   raise(tab, kind_way)
   expect not tab.overflows_horizontally(css("html"))
   tab.click("Go to the gate")

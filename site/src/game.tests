@@ -1,5 +1,5 @@
 import test_tabs { css }
-import ./playing { follow_ups_left, gauges, kind_way, offers, open_bog, raise }
+import ./playing { follow_ups_left, gauges, kind_way, offers, open_bog, raise, reload, visit }
 import ./rules/bog { Bog }
 
 with test_tabs
@@ -10,14 +10,14 @@ test "a walk and its notebook survive a reload, and a visit with no bog in the a
   said = tab.texts(css(".exchange"))
   tab.click("Notebook")
   playing.suspect(tab, ["Aunt Peg"])
-  tab.reload()
+  reload(tab)
   expect gauges(tab) == ["4", "13"] and tab.texts(css(".exchange")) == said
-  tab.visit("/")
+  visit(tab, "/")
   expect tab.address() == "/?bog=7"
   tab.click("Notebook")
   expect tab.texts(css(".guess [aria-pressed=true]")) == ["Aunt Peg"]
   playing.suspect(tab, ["a bad fall"])
-  tab.reload()
+  reload(tab)
   tab.click("Notebook")
   expect tab.texts(css(".guess [aria-pressed=true]")) == ["Aunt Peg", "a bad fall"]
 }
@@ -25,32 +25,32 @@ test "a walk and its notebook survive a reload, and a visit with no bog in the a
 test "looking at a friend's bog doesn't erase your own walk" {
   tab = open_bog()
   raise(tab, ["curlews"])
-  tab.visit("/?bog=8")
+  visit(tab, "/?bog=8")
   expect gauges(tab) == ["2", "15"]
-  tab.visit("/?bog=7")
+  visit(tab, "/?bog=7")
   expect gauges(tab) == ["4", "14"]
 }
 
 test "leaving a friend's bog for a new one doesn't erase your own walk" {
   tab = open_bog()
   raise(tab, ["curlews"])
-  tab.visit("/?bog=8")
+  visit(tab, "/?bog=8")
   tab.click("New bog")
-  tab.visit("/?bog=7")
+  visit(tab, "/?bog=7")
   expect gauges(tab) == ["4", "14"]
 }
 
 test "with no bog in the address, you go on with the last walk that you moved in" {
   tab = open_bog()
   raise(tab, ["curlews"])
-  tab.visit("/?bog=4321")
+  visit(tab, "/?bog=4321")
   tab.click("Notebook")
   playing.suspect(tab, ["Aunt Peg"])
-  tab.visit("/?bog=8")
-  tab.visit("/")
+  visit(tab, "/?bog=8")
+  visit(tab, "/")
   expect tab.address() == "/?bog=4321"
   tab.click("New bog")
-  tab.visit("/")
+  visit(tab, "/")
   expect tab.address() == "/?bog=7" and gauges(tab) == ["4", "14"]
 }
 
@@ -61,11 +61,11 @@ test "an ending can't be taken back by a reload, and is only counted once" {
     raise(tab, kind_way)
     tab.click("Go to the gate")
     tab.click("Walk him around it")
-    tab.reload()
+    reload(tab)
     expect tab.texts(css(".farewell h2")) == ["Good company"]
     expect tab.texts(css(".found")) == ["Bog 7. You've found 1 of the 6 endings."]
     tab.click("Walk it again")
-    tab.reload()
+    reload(tab)
   }
 }
 
@@ -78,7 +78,7 @@ test "a tab that was left open can't undo the steps and the ending made in anoth
   later.click("Go to the gate")
   later.click("Walk him around it")
   raise(earlier, ["the mill"])
-  later.reload()
+  reload(later)
   expect gauges(later) == ["10", "9"] and later.texts(css(".farewell h2")) == ["Good company"]
 }
 
@@ -87,7 +87,7 @@ test "saved text that can't be read gives a fresh walk" {
   key = each("walk", "walks")
   diary = `{"bog": 7, "steps": [99]}`
   tab.store(:local, key, each("moss", diary, `{"diaries": [` + diary + "]}"))
-  tab.reload()
+  reload(tab)
   expect gauges(tab) == ["2", "15"]
 }
 
@@ -106,7 +106,7 @@ test "a walk isn't set back to its last save when there's no more room, and is s
   expect gauges(tab) == ["7", "12"]
   tab.set_storage_full(false)
   raise(tab, ["the electric"])
-  tab.reload()
+  reload(tab)
   expect gauges(tab) == ["9", "11"]
 }
 
@@ -121,7 +121,7 @@ test "a walk that an earlier release saved comes back as it was" {
       + `"guess":{"person":"col","place":"forge","time":"flood","trouble":"letter"}}`,
   )
   tab.store(:local, "endings", `["told","only_a_walk"]`)
-  tab.visit("/")
+  visit(tab, "/")
   expect tab.texts(css(".tally .mark"))
     == ["firm", "firm", "3 links", "firm", "firm", "1 link", "firm", "firm", "firm"]
   expect tab.has_text(css(".reply"), "I was handed a letter at the forge, to bring to Big Col.")
@@ -133,7 +133,7 @@ test "a walk that was saved before there were follow-ups or silences opens with 
   diary = `{"bog":7,"steps":[1,5],"guess":{},"decision":"undecided"}`
   (key, text) = each(("walk", Text(diary)), ("walks", `{"diaries":[` + diary + "]}"))
   tab.store(:local, key, text)
-  tab.reload()
+  reload(tab)
   expect gauges(tab) == ["3", "13"] and follow_ups_left(tab) == "3"
   expect offers(tab) == ["Ask after the chapel", "Ask after the big wind", "Say nothing"]
 }
@@ -141,21 +141,20 @@ test "a walk that was saved before there were follow-ups or silences opens with 
 test "the first release's walk outlasts a move in another bog, and stays gone once it's given up" {
   tab = open_bog()
   tab.store(:local, "walk", `{"bog":4321,"steps":[0,1]}`)
-  tab.reload()
+  reload(tab)
   raise(tab, ["curlews"])
-  tab.visit("/?bog=4321")
+  visit(tab, "/?bog=4321")
   expect gauges(tab) == ["6", "13"]
   tab.click("New bog")
   tab.click("Give it up")
-  tab.visit("/?bog=4321")
+  visit(tab, "/?bog=4321")
   expect gauges(tab) == ["2", "15"]
 }
 
 // The page runs as JavaScript, and the test that holds every bog to its history doesn't.
 test "an address gives the bog with that number" {
   number = each(1, 4321, 9999)
-  tab = open_bog()
-  tab.visit("/?bog={number}")
+  tab = open_bog(bog: number)
   expect tab.texts(css(".tussock .name")) == Bog.numbered(number).layout.map(it => Text(it.label))
   expect tab.address() == "/?bog={number}"
 }

@@ -1,6 +1,6 @@
 // The forge's own denial is of a fire, and the big wind's is of a hidden letter.
 import test_tabs { BrowserTab, css }
-import ./playing { gauges, open_bog, raise, suspect }
+import ./playing { gauges, open_bog, raise, reload, suspect }
 
 with test_tabs
 
@@ -92,7 +92,7 @@ test "a new mark costs nothing and rewrites nothing, even after a reload or in a
   said = tab.texts(css(".exchange"))
   mark(tab, "stolen money")
   expect tab.count(css(".notebook")) == 1 and volunteered(tab) == [no_fall]
-  tab.reload()
+  reload(tab)
   for it in [tab, earlier, open_bog()] {
     expect it.texts(css(".exchange")) == said and gauges(it) == ["4", "13"]
     expect marked(it) == ["stolen money"] and struck(it) == ["a bad fall"]
@@ -112,11 +112,11 @@ test "a walk that was saved before he answered hunches keeps its talk, and then 
   diary = `{"bog":7,"steps":[1,0],"asides":[],"guess":{"trouble":"fall"},"decision":"undecided"}`
   (key, text) = each(("walk", Text(diary)), ("walks", `{"diaries":[` + diary + "]}"))
   tab.store(:local, key, text)
-  tab.reload()
+  reload(tab)
   expect volunteered(tab) == [no_fire]
   raise(tab, to_the_forge)
   expect volunteered(tab) == [no_fire, no_fall]
-  tab.reload()
+  reload(tab)
   expect volunteered(tab) == [no_fire, no_fall]
 }
 

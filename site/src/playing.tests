@@ -1,5 +1,6 @@
-// Helpers for the page tests, which all play bog 7. There, he told Nan Tully's secret at the chapel
-// in the year of the comet. These are its rows from the far side, with each subject's links:
+// Helpers for the page tests. A test plays bog 7 unless it opens another. There, he told Nan
+// Tully's secret at the chapel in the year of the comet. These are its rows from the far side, with
+// each subject's links:
 //
 //          station 2     winter -      flood -       bicycle 3
 //     wireless 2   potatoes -    father 2      big wind 3    dance hall 4
@@ -14,22 +15,33 @@ pub const kind_way = ["Big Col", "the electric", "Cousin Davy", "bees", "the big
 
 pub const the_truth = ["Nan Tully", "the chapel", "the comet", "a secret told"]
 
-pub fn open_bog() -> BrowserTab {
+// A touch screen has larger buttons, and gives a touch that misses to whichever is near.
+pub type Pointer = mouse | finger
+
+// Tabs share a window, so opening a second one also sets the size of the first.
+pub fn open_bog(
+  bog: Int = 7,
+  size: (Int, Int) = (1360, 820),
+  pointer: Pointer = :mouse,
+) -> BrowserTab {
   tab = open_blank_tab()
-  tab.resize(1360, 820)
-  tab.visit("/?bog=7")
-  tab.set_frame_rate(4)
+  if pointer == :finger { tab.add_touch_screen() }
+  tab.resize(size.0, size.1)
+  visit(tab, "/?bog={bog}")
   tab
 }
 
-// A touch screen has larger buttons, and gives a touch that misses to whichever is near.
-pub fn open_phone(width: Int, height: Int, bog: Int = 7) -> BrowserTab {
-  tab = open_blank_tab()
-  tab.add_touch_screen()
-  tab.resize(width, height)
-  tab.visit("/?bog={bog}")
-  tab.set_frame_rate(4)
-  tab
+// A test has to sit through every frame that's painted, so each page that's loaded is given few.
+const frames_per_second = 4
+
+pub fn visit(tab: BrowserTab, address: Str) {
+  tab.visit(address)
+  tab.set_frame_rate(frames_per_second)
+}
+
+pub fn reload(tab: BrowserTab) {
+  tab.reload()
+  tab.set_frame_rate(frames_per_second)
 }
 
 // Touches a point of the window, whatever is there.

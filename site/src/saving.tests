@@ -2,7 +2,7 @@
 // it.
 import random
 import test_tabs { BrowserTab, css }
-import ./playing { gauges, kind_way, offers, open_bog, raise, suspect }
+import ./playing { gauges, kind_way, offers, open_bog, raise, reload, suspect, visit }
 
 with test_tabs
 
@@ -39,7 +39,7 @@ fn go_on(tab: BrowserTab, edit progress: Progress) {
 // `progress` is for the bog that the tab is in as the act begins.
 fn perform(tab: BrowserTab, act: Act, edit progress: Progress) {
   match act {
-    :follow(bog) => tab.visit("/?bog={bog}")
+    :follow(bog) => visit(tab, "/?bog={bog}")
     :step => go_on(tab, edit progress)
     :mark => if not progress.is_over {
       tab.click("Notebook")
@@ -80,7 +80,7 @@ fn play(tabs: [BrowserTab], acts: [Act]) {
   }
 
   for address, progress in kept {
-    tabs[0].visit(address)
+    visit(tabs[0], address)
     expect shown(tabs[0]) == progress
   }
 }
@@ -111,7 +111,7 @@ test "no kind of act undoes a walk that the tab hasn't heard of" {
   if act == :finish { tab.click("Walk him around it") } else { perform(tab, act, edit progress) }
 
   expect shown(tab) == Progress { steps: 3 }
-  tab.visit("/?bog=7")
+  visit(tab, "/?bog=7")
   expect shown(tab) == Progress { steps: 3 }
 }
 
@@ -136,6 +136,6 @@ test "a follow-up or a silence is dropped if the tab hasn't heard of one made me
   tab.store(:local, "walks", saved, is_heard: false)
   tab.click(move)
   expect gauges(tab) == [trust, light]
-  tab.reload()
+  reload(tab)
   expect gauges(tab) == [trust, light]
 }

@@ -1,5 +1,5 @@
 import test_tabs { BrowserTab, TestColor, css, wait }
-import ../playing { kind_way, open_bog, raise, suspect, the_truth }
+import ../playing { kind_way, open_bog, raise, reload, suspect, the_truth }
 import ../picture/brush { Point }
 import ../rules/bog { Bog }
 import ../rules/subjects { Subject }
@@ -51,8 +51,7 @@ test "a tussock that you ask after gets its rings and keeps them, and you stay w
   expect rings(tab, "the chapel") == 4
   expect has_raincoat(tab, "cutting turf") and not has_raincoat(tab, "the chapel")
   raise(tab, ["the forge"])
-  tab.reload()
-  tab.set_frame_rate(4)
+  reload(tab)
   wait(1s)
   expect rings(tab, "the chapel") == 4
 }
@@ -181,8 +180,7 @@ test "for someone who asks for less motion, the picture catches up at once and h
   is_reduced = each(true, false)
   tab = open_bog()
   tab.set_reduced_motion(is_reduced)
-  tab.reload()
-  tab.set_frame_rate(4)
+  reload(tab)
   raise(tab, ["curlews", "the comet"])
   wait(300ms)
   expect has_raincoat(tab, "the comet") == is_reduced

@@ -1,5 +1,5 @@
 import test_tabs { BrowserTab, css, wait }
-import ../playing { follow_ups_left, gauges, kind_way, mark_on, offers, open_bog, raise }
+import ../playing { follow_ups_left, gauges, kind_way, mark_on, offers, open_bog, raise, reload }
 
 with test_tabs
 
@@ -80,7 +80,7 @@ test "there are three follow-ups, which earn nothing, and a reload or a second t
   raise(tab, ["the electric"])
   said = tab.texts(css(".exchange"))
   expect said.size == 7
-  tab.reload()
+  reload(tab)
   for it in [tab, other] {
     expect gauges(it) == ["9", "11"] and follow_ups_left(it) == "0" and offers(it).is_empty()
     expect it.texts(css(".exchange")) == said
@@ -159,11 +159,9 @@ fn has_followed(tab: BrowserTab) -> Bool {
 test "on a phone, a new walk's talk starts at its first sentence, and then follows each move" {
   set_time_limit(3m)
   way_in = each("Reload", "New bog", "Walk it again")
-  tab = open_bog()
-  tab.resize(375, 667)
+  tab = open_bog(size: (375, 667))
   if way_in == "Reload" {
-    tab.reload()
-    tab.set_frame_rate(4)
+    reload(tab)
   } else if way_in == "New bog" {
     raise(tab, ["curlews"])
     for button in ["New bog", "Give it up"] { tab.click(button) }
@@ -181,8 +179,7 @@ test "on a phone, a new walk's talk starts at its first sentence, and then follo
 
 test "on a phone, the last row's buttons leave room to read his answer" {
   set_time_limit(2m)
-  tab = open_bog()
-  tab.resize(375, 667)
+  tab = open_bog(size: (375, 667))
   raise(tab, ["the forge", "cutting turf", "the school", "boats", "the wireless", "the station"])
   expect offers(tab).size == 3 and tab.is_visible("Go to the gate")
   expect is_in_sight(tab, ".exchange:last-child .him")
@@ -193,9 +190,7 @@ test "on a phone, the last row's buttons leave room to read his answer" {
 
 test "an exchange that's too tall for the talk is shown from its first line" {
   set_time_limit(3m)
-  (width, height) = each((375, 667), (320, 568), (667, 375), (568, 320), (1360, 320))
-  tab = open_bog()
-  tab.resize(width, height)
+  tab = open_bog(size: each((375, 667), (320, 568), (667, 375), (568, 320), (1360, 320)))
   raise(tab, ["curlews", "the forge"])
   expect latest(tab, ".you") == ["“What was the forge like?”"]
   expect starts_at_the_top(tab) and not is_in_sight(tab, ".exchange:last-child .clue")
@@ -210,9 +205,8 @@ test "an exchange that fits is shown whole" {
 test "on a phone, a tall exchange starts at its first line however you come to it" {
   set_time_limit(3m)
   way_in = each("a step", "the notebook", "a follow-up", "a reload", "another tab")
-  tab = open_bog()
-  mover = if way_in == "another tab" { open_bog() } else { tab }
-  tab.resize(375, 667)
+  tab = open_bog(size: (375, 667))
+  mover = if way_in == "another tab" { open_bog(size: (375, 667)) } else { tab }
   raise(tab, ["curlews"])
   if way_in == "the notebook" { tab.click("Notebook") }
   if way_in == "a follow-up" {
@@ -222,18 +216,13 @@ test "on a phone, a tall exchange starts at its first line however you come to i
     raise(mover, ["the forge"])
   }
 
-  if way_in == "a reload" {
-    tab.reload()
-    tab.set_frame_rate(4)
-  }
-
+  if way_in == "a reload" { reload(tab) }
   expect starts_at_the_top(tab) and is_in_sight(tab, ".exchange:last-child .him")
 }
 
 test "tall and short exchanges can take turns, whether or not you read on through a tall one" {
   set_time_limit(2m)
-  tab = open_bog()
-  tab.resize(375, 667)
+  tab = open_bog(size: (375, 667))
   raise(tab, ["curlews", "the forge"])
   if each(true, false) {
     tab.scroll_by(css(".conversation"), 0, 500)

@@ -1,5 +1,5 @@
 import test_tabs { BrowserTab, css }
-import ../playing { gauges, kind_way, open_bog, raise, suspect, the_truth }
+import ../playing { gauges, kind_way, open_bog, raise, reload, suspect, the_truth }
 
 with test_tabs
 
@@ -47,16 +47,14 @@ test "naming the wrong thing is denied" {
 
 test "you name it in your own voice, while he and the caption keep theirs" {
   set_time_limit(2m)
-  tab = open_bog()
-  tab.visit("/?bog=9")
-  tab.set_frame_rate(4)
+  tab = open_bog(bog: 9)
   raise(tab, [
     "the forge", "Cousin Davy", "the wireless", "his bicycle", "the dry summer", "Aunt Peg",
   ])
   tab.click("Go to the gate")
   suspect(tab, ["your mother", "the chapel", "the winter he left", "a bad fall"])
   tab.click("Name it")
-  if each(false, true) { tab.reload() }
+  if each(false, true) { reload(tab) }
   expect tab.texts(css(".farewell .you"))
     == ["“Mam, the chapel and the winter you moved away. It was a bad fall. Wasn't it?”"]
   expect ending(tab) == ["Out of the ground"]
@@ -96,7 +94,7 @@ test "once you've named it, your guess can't be changed, and a reload gives the 
   tab.click("Name it")
   tab.click("Notebook")
   expect tab.count(css(".guess button")) == 24 and tab.count(css(".guess button:enabled")) == 0
-  tab.reload()
+  reload(tab)
   expect tab.texts(css(".reply")) == ["“No. That's not how it was.”"]
 }
 

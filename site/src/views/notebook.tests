@@ -125,9 +125,7 @@ test "a follow-up at two links gives a lead, and a silence gives none" {
 
 test "a lead that names two times strikes out the other four" {
   set_time_limit(2m)
-  tab = open_bog()
-  tab.visit("/?bog=30")
-  tab.set_frame_rate(4)
+  tab = open_bog(bog: 30)
   raise(tab, ["the winter he left"])
   if each(true, false) { raise(tab, ["Cousin Davy"]) } else { tab.click("Ask after Cousin Davy") }
 
@@ -139,9 +137,7 @@ test "a lead that names two times strikes out the other four" {
 
 test "what a lead of two times strikes out can settle an earlier lead" {
   set_time_limit(2m)
-  tab = open_bog()
-  tab.visit("/?bog=987")
-  tab.set_frame_rate(4)
+  tab = open_bog(bog: 987)
   raise(tab, ["Aunt Peg", "curlews"])
   tab.click("Notebook")
   expect tab.texts(css(".leads p")) == ["From curlews: your father or the flood."]

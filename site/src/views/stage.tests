@@ -1,15 +1,14 @@
 import random
 import test_tabs { BoundingBox, BrowserTab, css, wait }
 import ../picture/places
-import ../playing { go_under, mark_on, offers, open_bog, open_phone, raise }
+import ../playing { Pointer, go_under, mark_on, offers, open_bog, raise }
 import ../rules/bog { Spot, all_spots }
 
 with test_tabs
 
 // Your father is two links from the event, and his tussock is just in front of the winter's.
 test "on a phone, the mark underfoot waits until you step away, and isn't on the label in front" {
-  tab = open_bog()
-  tab.resize(375, 667)
+  tab = open_bog(size: (375, 667))
   raise(tab, ["curlews", "cutting turf", "your mother", "boats", "potatoes", "the winter he left"])
   expect mark_on(tab, "the winter he left") is none
   raise(tab, ["the flood"])
@@ -30,10 +29,7 @@ fn wander(look: fn(BrowserTab)) {
     (768, 1024),
     (1360, 820),
   )
-  tab = open_bog()
-  tab.resize(width, height)
-  tab.visit("/?bog={width}")
-  tab.set_frame_rate(4)
+  tab = open_bog(bog: width, size: (width, height))
   var rng = random.new(width)
   for _ in 0..10 {
     open = tab.texts(css(".tussock.open .name"))
@@ -112,8 +108,7 @@ test "on a phone, no mark lies over the walkers or the rings" {
 
 // The dance hall is two rows off, and Nan Tully, who is part of the event, is in front of it.
 test "on a phone, touching a far label doesn't step onto the tussock in front of it" {
-  tab = open_bog()
-  tab.resize(375, 667)
+  tab = open_bog(size: (375, 667))
   raise(tab, ["Big Col", "the electric", "Aunt Peg"])
   label = tab.bounding_box(css(".tussock[aria-label='the dance hall'] .tag"))
   tab.point_at(css(".stage"), label.x + 0.4 * label.width, label.y + label.height - 4.0)
@@ -151,8 +146,7 @@ fn expect_all_in_view(tab: BrowserTab, width: Int, height: Int) {
 test "on a phone, the walkers and every move are in view, at the start and after each move" {
   set_time_limit(3m)
   (width, height) = each((844, 390), (667, 375), (375, 667))
-  tab = open_bog()
-  tab.resize(width, height)
+  tab = open_bog(size: (width, height))
   expect_all_in_view(tab, width, height)
   for subject in ["the forge", "cutting turf", "the school", "boats", "potatoes", "the station"] {
     raise(tab, [subject])
@@ -176,7 +170,7 @@ fn window(width: Int, height: Int) -> BoundingBox {
 test "on a short phone, the follow-ups are in the window with the bog, and the talk scrolls alone" {
   set_time_limit(2m)
   (width, height) = each((375, 553), (320, 568))
-  tab = open_phone(width, height)
+  tab = open_bog(size: (width, height), pointer: :finger)
   raise(tab, ["curlews", "the forge"])
   wait(1s)
   expect offers(tab) == ["Ask after Cousin Davy", "Ask after the wireless", "Say nothing"]
@@ -210,9 +204,17 @@ fn expect_fits_upright(tab: BrowserTab, width: Int, height: Int) {
 
 test "on any upright phone, all that there is to see and press is in the window, from first to last" {
   set_time_limit(3m)
-  (width, height) = each((320, 553), (375, 553), (430, 553), (360, 600), (320, 655), (320, 761))
-  tab = if height == 600 { open_bog() } else { open_phone(width, height) }
-  tab.resize(width, height)
+
+  // A narrow window on a desktop gets the same layout, with a mouse's smaller buttons.
+  (width, height, pointer) = each(
+    (320, 553, Pointer.finger),
+    (375, 553, :finger),
+    (430, 553, :finger),
+    (320, 655, :finger),
+    (320, 761, :finger),
+    (360, 600, :mouse),
+  )
+  tab = open_bog(size: (width, height), pointer: pointer)
   expect_fits_upright(tab, width, height)
 
   // The last of these has both follow-ups, a silence and the gate on offer.
@@ -235,7 +237,7 @@ test "on any upright phone, all that there is to see and press is in the window,
 
 test "a short phone has the labels as large and as far apart as a taller one" {
   set_time_limit(2m)
-  tab = open_phone(320, 640)
+  tab = open_bog(size: (320, 640), pointer: :finger)
   labels = tab.bounding_boxes(css(".tag"))
   tab.resize(320, 553)
   wait(2s)
@@ -248,7 +250,7 @@ test "a short phone has the labels as large and as far apart as a taller one" {
 
 test "on a short phone, the note about a refused step is clear of the labels and the marks" {
   set_time_limit(2m)
-  tab = open_phone(320, each(553, 620))
+  tab = open_bog(size: (320, each(553, 620)), pointer: :finger)
   raise(tab, ["the forge", "cutting turf", "the school", "boats", "the wireless", "bees"])
   note = tab.bounding_box(css(".refusal span"))
   expect not tab.bounding_boxes(css(".tag, .tag > b, .panel button")).any(it => it.overlaps(note))

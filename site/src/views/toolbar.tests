@@ -1,5 +1,5 @@
 import test_tabs { css }
-import ../playing { finish_kindly, gauges, open_bog, raise }
+import ../playing { finish_kindly, gauges, open_bog, raise, reload }
 
 with test_tabs
 
@@ -43,7 +43,7 @@ test "a finished walk is only erased when you say so" {
   if each(true, false) { tab.click("Keep it") } else { tab.press("escape") }
 
   expect tab.texts(css(".exchange")) == said
-  tab.reload()
+  reload(tab)
   expect tab.texts(css(".exchange")) == said and tab.texts(css(".farewell h2")) == ["Good company"]
   tab.click("New bog")
   tab.click("Erase it")

@@ -2,7 +2,7 @@
 import test_tabs { BoundingBox, BrowserTab, css, wait }
 import ../picture/brush { Point }
 import ../picture/cutting
-import ../playing { finish_any_way, finish_kindly, go_under, open_bog, open_phone, touch }
+import ../playing { Pointer, finish_any_way, finish_kindly, go_under, open_bog, reload, touch }
 import ../rules/bog { Bog, BogNumber }
 import ../rules/subjects { Subject }
 
@@ -20,7 +20,7 @@ test "touching the top of the knot that's nearest to New bog points at it, and k
   set_time_limit(3m)
   (width, height, above) =
     each((375, 667, 3.0), (320, 568, 4.0), (360, 640, 4.0), (375, 553, 4.0), (390, 664, 4.0))
-  tab = open_phone(width, height)
+  tab = open_bog(size: (width, height), pointer: :finger)
   finish_kindly(tab)
   go_under(tab)
   tab.scroll_by(css(".gauges"), 0, -200)
@@ -28,7 +28,7 @@ test "touching the top of the knot that's nearest to New bog points at it, and k
   touch(tab, knot.x, knot.y - above)
   expect tab.address() == "/?bog=7" and tab.count(css("dialog")) == 0
   expect tab.is_visible("Come back up") and tab.is_focused("the electric")
-  tab.reload()
+  reload(tab)
   expect tab.texts(css(".farewell h2")) == ["Good company"]
 }
 
@@ -52,7 +52,7 @@ test "on any phone, a touch on a knot or its label points at that subject, and a
   set_time_limit(3m)
   (width, height) = each((320, 553), (375, 667), (390, 844), (640, 320), (844, 390))
   bog = width + height
-  tab = open_phone(width, height, bog: bog)
+  tab = open_bog(bog: bog, size: (width, height), pointer: :finger)
   finish_any_way(tab)
   go_under(tab)
   tab.scroll_by(css(".gauges"), 0, -200)
@@ -74,7 +74,7 @@ test "on any phone, a touch on a knot or its label points at that subject, and a
 // A finger is wider than the point that a test touches.
 test "on any upright phone, the title's buttons keep well away from the knots" {
   set_time_limit(2m)
-  tab = open_phone(375, 667)
+  tab = open_bog(size: (375, 667), pointer: :finger)
   finish_kindly(tab)
   go_under(tab)
   for height in 553..=953 by 50 {
@@ -86,8 +86,7 @@ test "on any upright phone, the title's buttons keep well away from the knots" {
 
 test "a second tap where Come back up was looks under the bog again" {
   set_time_limit(2m)
-  (width, height) = each((375, 667), (360, 740))
-  tab = open_phone(width, height)
+  tab = open_bog(size: each((375, 667), (360, 740)), pointer: :finger)
   finish_kindly(tab)
   go_under(tab)
   before = tab.bounding_boxes(css(".onward button"))
@@ -108,7 +107,7 @@ const windows = [
 
 test "at any size, the buttons after an ending keep their places as you look under and come up" {
   set_time_limit(5m)
-  tab = if each(true, false) { open_phone(375, 667) } else { open_bog() }
+  tab = open_bog(pointer: each(Pointer.finger, :mouse))
   finish_kindly(tab)
   for (width, height) in windows {
     tab.resize(width, height)
