@@ -1,5 +1,7 @@
 import test_tabs { css }
-import ./playing { follow_ups_left, gauges, kind_way, offers, open_bog, raise, reload, visit }
+import ./playing {
+  ending, follow_ups_left, gauges, kind_way, marked, offers, open_bog, raise, reload, visit,
+}
 import ./rules/bog { Bog }
 
 with test_tabs
@@ -14,12 +16,10 @@ test "a walk and its notebook survive a reload, and a visit with no bog in the a
   expect gauges(tab) == ["4", "13"] and tab.texts(css(".exchange")) == said
   visit(tab, "/")
   expect tab.address() == "/?bog=7"
-  tab.click("Notebook")
-  expect tab.texts(css(".guess [aria-pressed=true]")) == ["Aunt Peg"]
+  expect marked(tab) == ["Aunt Peg"]
   playing.suspect(tab, ["a bad fall"])
   reload(tab)
-  tab.click("Notebook")
-  expect tab.texts(css(".guess [aria-pressed=true]")) == ["Aunt Peg", "a bad fall"]
+  expect marked(tab) == ["Aunt Peg", "a bad fall"]
 }
 
 test "looking at a friend's bog doesn't erase your own walk" {
@@ -58,11 +58,9 @@ test "an ending can't be taken back by a reload, and is only counted once" {
   set_time_limit(2m)
   tab = open_bog()
   for _ in 0..2 {
-    raise(tab, kind_way)
-    tab.click("Go to the gate")
-    tab.click("Walk him around it")
+    playing.finish(tab)
     reload(tab)
-    expect tab.texts(css(".farewell h2")) == ["Good company"]
+    expect ending(tab) == "Good company"
     expect tab.texts(css(".found")) == ["Bog 7. You've found 1 of the 6 endings."]
     tab.click("Walk it again")
     reload(tab)
@@ -74,12 +72,10 @@ test "a tab that was left open can't undo the steps and the ending made in anoth
   earlier = open_bog()
   raise(earlier, kind_way[..1])
   later = open_bog()
-  raise(later, kind_way[1..])
-  later.click("Go to the gate")
-  later.click("Walk him around it")
+  playing.finish(later, way: kind_way[1..])
   raise(earlier, ["the mill"])
   reload(later)
-  expect gauges(later) == ["10", "9"] and later.texts(css(".farewell h2")) == ["Good company"]
+  expect gauges(later) == ["10", "9"] and ending(later) == "Good company"
 }
 
 test "saved text that can't be read gives a fresh walk" {

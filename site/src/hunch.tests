@@ -1,6 +1,6 @@
 // The forge's own denial is of a fire, and the big wind's is of a hidden letter.
-import test_tabs { BrowserTab, css }
-import ./playing { gauges, open_bog, raise, reload, suspect }
+import test_tabs { BrowserTab, css, in_row }
+import ./playing { gauges, marked, open_bog, raise, reload, struck, suspect }
 
 with test_tabs
 
@@ -21,15 +21,6 @@ fn volunteered(tab: BrowserTab) -> List<Text> {
   tab.texts(css(".confidence q"))
 }
 
-fn troubles(tab: BrowserTab, selector: Str) -> List<Text> {
-  tab.click("Notebook")
-  tab.texts(css(".guess fieldset:last-child {selector}"))
-}
-
-fn struck(tab: BrowserTab) -> List<Text> { troubles(tab, "s") }
-
-fn marked(tab: BrowserTab) -> List<Text> { troubles(tab, "[aria-pressed=true]") }
-
 fn with_a_fall_denied() -> BrowserTab {
   tab = open_bog()
   mark(tab, "a bad fall")
@@ -40,7 +31,7 @@ fn with_a_fall_denied() -> BrowserTab {
 test "he denies the trouble that you've marked, which is struck out and stays marked" {
   tab = with_a_fall_denied()
   expect volunteered(tab) == [no_fall] and gauges(tab) == ["4", "13"]
-  expect struck(tab) == ["a bad fall"] and marked(tab) == ["a bad fall"]
+  expect struck(tab, "What happened?") == ["a bad fall"] and marked(tab) == ["a bad fall"]
   expect tab.texts(css(".confided q")) == [no_fall]
 }
 
@@ -50,7 +41,7 @@ test "with no mark, one that was taken back or the true trouble marked, he gives
   for trouble in presses[each(0..3)] { mark(tab, trouble) }
 
   raise(tab, to_the_forge)
-  expect volunteered(tab) == [no_fire] and struck(tab) == ["a fire"]
+  expect volunteered(tab) == [no_fire] and struck(tab, "What happened?") == ["a fire"]
 }
 
 test "back on a tussock, he passes over a mark that he has denied, and answers a new one" {
@@ -59,7 +50,7 @@ test "back on a tussock, he passes over a mark that he has denied, and answers a
   mark(tab, "stolen money")
   raise(tab, to_the_forge)
   expect volunteered(tab) == [no_fall, no_fire, no_money] and gauges(tab) == ["4", "9"]
-  expect struck(tab) == ["a fire", "stolen money", "a bad fall"]
+  expect struck(tab, "What happened?") == ["a fire", "stolen money", "a bad fall"]
 }
 
 test "a follow-up answers the mark, and a painful fact at two links doesn't" {
@@ -71,7 +62,7 @@ test "a follow-up answers the mark, and a painful fact at two links doesn't" {
   mark(tab, "a fire")
   tab.click("Say nothing")
   expect volunteered(tab) == [no_money, "You can't put a thing back in your mouth."]
-  expect struck(tab) == ["stolen money"]
+  expect struck(tab, "What happened?") == ["stolen money"]
 }
 
 test "a silence answers the mark as it is then, and not as it was at the step" {
@@ -82,7 +73,7 @@ test "a silence answers the mark as it is then, and not as it was at the step" {
   mark(tab, "a broken promise")
   tab.click("Say nothing")
   expect volunteered(tab) == [no_promise] and gauges(tab) == ["4", "13"]
-  expect struck(tab) == ["a broken promise"]
+  expect struck(tab, "What happened?") == ["a broken promise"]
 }
 
 test "a new mark costs nothing and rewrites nothing, even after a reload or in another tab" {
@@ -95,7 +86,7 @@ test "a new mark costs nothing and rewrites nothing, even after a reload or in a
   reload(tab)
   for it in [tab, earlier, open_bog()] {
     expect it.texts(css(".exchange")) == said and gauges(it) == ["4", "13"]
-    expect marked(it) == ["stolen money"] and struck(it) == ["a bad fall"]
+    expect marked(it) == ["stolen money"] and struck(it, "What happened?") == ["a bad fall"]
   }
 }
 
@@ -122,7 +113,9 @@ test "a walk that was saved before he answered hunches keeps its talk, and then 
 
 test "the notebook and the help say that he may speak to your mark" {
   tab = open_bog()
-  expect troubles(tab, ".hint") == ["He may speak to the trouble that you've marked."]
+  tab.click("Notebook")
+  expect tab.texts(in_row("What happened?", css(".hint")))
+    == ["He may speak to the trouble that you've marked."]
   tab.click("How to cross")
   expect tab.has_text(css(".help .hunch"), "he may speak to the trouble that you've marked")
 }

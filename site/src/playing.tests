@@ -8,10 +8,15 @@
 //     school 4     mother -      dogs -        Davy 4        Peg 2
 //          turf 2        comet 1       chapel 1      electric -
 //     forge 3      curlews -     mill 4        Big Col -     dry summer 3
-import test_tabs { BrowserTab, css, open_blank_tab, wait }
+import test_tabs { BrowserTab, css, in_row, open_blank_tab, wait }
 
 // This way keeps to firm ground as far as it can, and ends with a trust of 10.
 pub const kind_way = ["Big Col", "the electric", "Cousin Davy", "bees", "the big wind", "the flood"]
+
+// This way treads on the chapel and on Nan, and ends with a trust of 0.
+pub const clumsy_way = [
+  "the mill", "the chapel", "Cousin Davy", "Nan Tully", "the big wind", "his bicycle",
+]
 
 pub const the_truth = ["Nan Tully", "the chapel", "the comet", "a secret told"]
 
@@ -55,21 +60,51 @@ pub fn raise(tab: BrowserTab, subjects: [Str]) {
   for subject in subjects { tab.click(css(".tussock[aria-label='{subject}']")) }
 }
 
-// In bog 7, this ends in Good company.
-pub fn finish_kindly(tab: BrowserTab) {
-  raise(tab, kind_way)
-  for button in ["Go to the gate", "Walk him around it"] { tab.click(button) }
+// Takes the farthest step that's open. Returns false if there's none.
+pub fn step_onward(tab: BrowserTab) -> Bool {
+  subject = tab.texts(css(".tussock.open .name")).last() else return false
+  raise(tab, [subject])
+  true
 }
 
-pub fn finish_any_way(tab: BrowserTab) {
-  for _ in 0..6 {
-    raise(tab, [tab.texts(css(".tussock.open .name")).reversed()[0]])
+// Goes on to the last row of any bog, and returns how many steps that took.
+pub fn cross(tab: BrowserTab) -> Int {
+  var steps = 0
+  while tab.count(css(".gate.open")) == 0 {
+    expect step_onward(tab)
+    steps += 1
   }
 
-  for button in ["Go to the gate", "Walk him around it"] { tab.click(button) }
+  steps
 }
 
-// Waits until the knots have slid into place.
+// Presses these in the notebook or at the gate, whichever is open.
+pub fn suspect(tab: BrowserTab, labels: [Str]) {
+  for label in labels { tab.click(css(".guess button", showing: label)) }
+}
+
+// Takes these steps, opens the gate's dialog and marks the guess.
+pub fn go_to_gate(tab: BrowserTab, way: [Str] = kind_way, guess: [Str] = []) {
+  raise(tab, way)
+  tab.click("Go to the gate")
+  suspect(tab, guess)
+}
+
+// Goes to the gate and chooses. Left to its defaults, this ends in Good company.
+pub fn finish(
+  tab: BrowserTab,
+  way: [Str] = kind_way,
+  guess: [Str] = [],
+  choice: Str = "Walk him around it",
+) {
+  go_to_gate(tab, way: way, guess: guess)
+  tab.click(choice)
+}
+
+// The ending's title, if the talk shows one.
+pub fn ending(tab: BrowserTab) -> Text? { tab.texts(css(".farewell h2")).first() }
+
+// Waits until the picture has changed over, and the labels have slid to their knots.
 pub fn go_under(tab: BrowserTab) {
   tab.click("Look under the bog")
   wait(2s)
@@ -88,6 +123,14 @@ pub fn mark_on(tab: BrowserTab, subject: Str) -> Text? {
   tab.texts(css(".tussock[aria-label='{subject}'] b")).first()
 }
 
-pub fn suspect(tab: BrowserTab, labels: [Str]) {
-  for label in labels { tab.click(css(".guess button", showing: label)) }
+// Turns to the notebook, and reads the guess.
+pub fn marked(tab: BrowserTab) -> List<Text> {
+  tab.click("Notebook")
+  tab.texts(css(".guess [aria-pressed=true]"))
+}
+
+// Turns to the notebook, and reads what's struck out under one of its questions, such as "Who?".
+pub fn struck(tab: BrowserTab, question: Str) -> List<Text> {
+  tab.click("Notebook")
+  tab.texts(in_row(question, css("s")))
 }

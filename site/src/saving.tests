@@ -2,7 +2,10 @@
 // it.
 import random
 import test_tabs { BrowserTab, css }
-import ./playing { gauges, kind_way, offers, open_bog, raise, reload, suspect, visit }
+import ./playing {
+  cross, finish, gauges, go_to_gate, marked, offers, open_bog, raise, reload, step_onward, suspect,
+  visit,
+}
 
 with test_tabs
 
@@ -21,36 +24,26 @@ fn shuffled_acts(seed: Int) -> List<Act> {
 data Progress { steps: Int = 0, has_mark: Bool = false, is_over: Bool = false }
 
 fn shown(tab: BrowserTab) -> Progress {
-  tab.click("Notebook")
   Progress {
     steps: 15 - (gauges(tab)[1].to_int() else panic("the gauge has a number")),
-    has_mark: tab.count(css(".guess [aria-pressed=true]")) > 0,
+    has_mark: not marked(tab).is_empty(),
     is_over: tab.count(css(".stage.over")) > 0,
   }
-}
-
-// Takes the farthest step that's open, if there is one.
-fn go_on(tab: BrowserTab, edit progress: Progress) {
-  subject = tab.texts(css(".tussock.open .name")).last() else return
-  raise(tab, [subject])
-  progress.steps += 1
 }
 
 // `progress` is for the bog that the tab is in as the act begins.
 fn perform(tab: BrowserTab, act: Act, edit progress: Progress) {
   match act {
     :follow(bog) => visit(tab, "/?bog={bog}")
-    :step => go_on(tab, edit progress)
+    :step => if step_onward(tab) { progress.steps += 1 }
     :mark => if not progress.is_over {
       tab.click("Notebook")
       suspect(tab, ["Aunt Peg"])
       progress.has_mark = not progress.has_mark
     }
     :finish => if not progress.is_over {
-      while tab.count(css(".gate.open")) == 0 { go_on(tab, edit progress) }
-
-      tab.click("Go to the gate")
-      tab.click("Walk him around it")
+      progress.steps += cross(tab)
+      finish(tab, way: [])
       progress.is_over = true
     }
     :walk_again => if progress.is_over {
@@ -102,11 +95,7 @@ test "no kind of act undoes a walk that the tab hasn't heard of" {
   tab = open_bog()
   var progress = Progress {}
   if act == :walk_again { perform(tab, :finish, edit progress) }
-  if act == :finish {
-    raise(tab, kind_way)
-    tab.click("Go to the gate")
-  }
-
+  if act == :finish { go_to_gate(tab) }
   tab.store(:local, "walks", `{"diaries":[{"bog":7,"steps":[1,2,3]}]}`, is_heard: false)
   if act == :finish { tab.click("Walk him around it") } else { perform(tab, act, edit progress) }
 

@@ -1,5 +1,5 @@
 import test_tabs { BrowserTab, TestColor, css, wait }
-import ../playing { kind_way, open_bog, raise, reload, suspect, the_truth }
+import ../playing { finish, go_under, open_bog, raise, reload, the_truth }
 import ../picture/brush { Point }
 import ../rules/bog { Bog }
 import ../rules/subjects { Subject }
@@ -80,12 +80,8 @@ test "the bog is still once he has told the story, and not after any other endin
   set_time_limit(2m)
   (choice, rings_left) = each(("Name it", 0), ("Walk him around it", 1))
   tab = open_bog()
-  raise(tab, [
-    "the mill", "Big Col", "the electric", "Cousin Davy", "bees", "the big wind", "the flood",
-  ])
-  tab.click("Go to the gate")
-  suspect(tab, the_truth)
-  tab.click(choice)
+  raise(tab, ["the mill"])
+  finish(tab, guess: the_truth, choice: choice)
   wait(2s)
   expect rings(tab, "the mill") == rings_left
 }
@@ -203,16 +199,6 @@ test "threads run to the two subjects that he mentioned, and not to a tie that h
     == [true, true, false]
 }
 
-fn under_the_bog(is_reduced: Bool = false) -> BrowserTab {
-  tab = open_bog()
-  tab.set_reduced_motion(is_reduced)
-  raise(tab, kind_way)
-  for button in ["Go to the gate", "Walk him around it", "Look under the bog"] { tab.click(button) }
-
-  wait(3s)
-  tab
-}
-
 // The middle of a subject's knot, under the bog. There its button is hung 35% above.
 fn knot_place(tab: BrowserTab, subject: Str) -> Point {
   box = tab.bounding_box(subject)
@@ -227,7 +213,10 @@ fn knot(tab: BrowserTab, subject: Str) -> (Int, Int, Int) {
 
 test "under the bog, a knot is filled with its ground's color if you raised it" {
   set_time_limit(2m)
-  tab = under_the_bog(is_reduced: each(false, true))
+  tab = open_bog()
+  tab.set_reduced_motion(each(false, true))
+  finish(tab)
+  go_under(tab)
   expect knot(tab, "bees") == (0xa5, 0xdc, 0x8f) and knot(tab, "the big wind") == (0xf3, 0xdc, 0x72)
   expect knot(tab, "Nan Tully") == (0x1a, 0x17, 0x12)
 }
@@ -262,7 +251,9 @@ fn has_root(tab: BrowserTab, from: Point, to: Point) -> Bool {
 
 test "under the bog, a root joins each pair of tied subjects, and no other pair" {
   set_time_limit(3m)
-  tab = under_the_bog()
+  tab = open_bog()
+  finish(tab)
+  go_under(tab)
   history = Bog.numbered(7).history
   knots = Subject.all.map(subject => knot_place(tab, subject.label))
   var painted = List<(Subject, Subject)>()
@@ -283,7 +274,9 @@ test "under the bog, a root joins each pair of tied subjects, and no other pair"
 
 test "under the bog, pointing at a subject lights its chain down to the event" {
   set_time_limit(2m)
-  tab = under_the_bog()
+  tab = open_bog()
+  finish(tab)
+  go_under(tab)
   var chain = ["the mill", "boats", "Aunt Peg", "the comet"].map(it => knot_place(tab, it))
   chain.push(Point { x: 476.0, y: 0.885 * 820.0 })
   halfway = List.filled_by(4, link => chain[link].toward(chain[link + 1], 0.5))

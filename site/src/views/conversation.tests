@@ -1,5 +1,7 @@
 import test_tabs { BrowserTab, css, wait }
-import ../playing { follow_ups_left, gauges, kind_way, mark_on, offers, open_bog, raise, reload }
+import ../playing {
+  finish, follow_ups_left, gauges, kind_way, mark_on, offers, open_bog, raise, reload,
+}
 
 with test_tabs
 
@@ -111,8 +113,7 @@ test "neither move is offered on the near bank or after the ending" {
   raise(tab, kind_way[..5])
   raise(tab, ["his bicycle"])
   expect offers(tab).size > 1 and offers(tab).has("Say nothing")
-  tab.click("Go to the gate")
-  tab.click("Walk him around it")
+  finish(tab, way: [])
   expect offers(tab).is_empty()
 }
 
@@ -166,8 +167,8 @@ test "on a phone, a new walk's talk starts at its first sentence, and then follo
     raise(tab, ["curlews"])
     for button in ["New bog", "Give it up"] { tab.click(button) }
   } else {
-    raise(tab, kind_way)
-    for button in ["Go to the gate", "Walk him around it", "Walk it again"] { tab.click(button) }
+    finish(tab)
+    tab.click("Walk it again")
   }
 
   expect is_in_sight(tab, ".opening p:first-child")

@@ -1,27 +1,15 @@
-import test_tabs { BrowserTab, css }
-import ../playing { gauges, kind_way, open_bog, raise, reload, suspect, the_truth }
+import test_tabs { css }
+import ../playing {
+  clumsy_way, ending, finish, gauges, go_to_gate, kind_way, marked, open_bog, raise, reload,
+  the_truth,
+}
 
 with test_tabs
 
-// This way treads on the chapel and on Nan, and ends with a trust of 0.
-const clumsy_way = [
-  "the mill", "the chapel", "Cousin Davy", "Nan Tully", "the big wind", "his bicycle",
-]
-
-fn at_gate(way: [Str], guess: [Str]) -> BrowserTab {
-  tab = open_bog()
-  raise(tab, way)
-  tab.click("Go to the gate")
-  suspect(tab, guess)
-  tab
-}
-
-fn ending(tab: BrowserTab) -> List<Text> { tab.texts(css(".farewell h2")) }
-
 test "naming it rightly, with his trust, brings out the story" {
-  tab = at_gate(kind_way, the_truth)
-  tab.click("Name it")
-  expect ending(tab) == ["Out of the ground"] and tab.count(css(".openness")) == 0
+  tab = open_bog()
+  finish(tab, guess: the_truth, choice: "Name it")
+  expect ending(tab) == "Out of the ground" and tab.count(css(".openness")) == 0
   expect tab.texts(css(".farewell .you"))
     == ["“Nan Tully, the chapel and the comet. It was a secret told. Wasn't it?”"]
   expect tab.has_text(
@@ -32,32 +20,32 @@ test "naming it rightly, with his trust, brings out the story" {
 }
 
 test "naming it rightly without his trust gets two words" {
-  tab = at_gate(clumsy_way, the_truth)
-  tab.click("Name it")
-  expect ending(tab) == ["Too soon"] and tab.texts(css(".reply")) == ["“It was.”"]
+  tab = open_bog()
+  finish(tab, way: clumsy_way, guess: the_truth, choice: "Name it")
+  expect ending(tab) == "Too soon" and tab.texts(css(".reply")) == ["“It was.”"]
   expect tab.has_text(css(".epilogue"), "You have it right")
 }
 
 test "naming the wrong thing is denied" {
-  tab = at_gate(kind_way, ["Nan Tully", "the chapel", "the comet", "a fire"])
-  tab.click("Name it")
-  expect ending(tab) == ["The wrong grave"] and tab.has_text(css(".reply"), "No.")
+  tab = open_bog()
+  finish(tab, guess: ["Nan Tully", "the chapel", "the comet", "a fire"], choice: "Name it")
+  expect ending(tab) == "The wrong grave" and tab.has_text(css(".reply"), "No.")
   expect tab.has_text(css(".epilogue"), "Whatever is down there will keep.")
 }
 
 test "you name it in your own voice, while he and the caption keep theirs" {
   set_time_limit(2m)
   tab = open_bog(bog: 9)
-  raise(tab, [
-    "the forge", "Cousin Davy", "the wireless", "his bicycle", "the dry summer", "Aunt Peg",
-  ])
-  tab.click("Go to the gate")
-  suspect(tab, ["your mother", "the chapel", "the winter he left", "a bad fall"])
-  tab.click("Name it")
+  finish(
+    tab,
+    way: ["the forge", "Cousin Davy", "the wireless", "his bicycle", "the dry summer", "Aunt Peg"],
+    guess: ["your mother", "the chapel", "the winter he left", "a bad fall"],
+    choice: "Name it",
+  )
   if each(false, true) { reload(tab) }
   expect tab.texts(css(".farewell .you"))
     == ["“Mam, the chapel and the winter you moved away. It was a bad fall. Wasn't it?”"]
-  expect ending(tab) == ["Out of the ground"]
+  expect ending(tab) == "Out of the ground"
   expect tab.has_text(css(".reply"), "with your mother at the top of it")
   tab.click("Look under the bog")
   expect tab.texts(css(".truth"))
@@ -66,32 +54,33 @@ test "you name it in your own voice, while he and the caption keep theirs" {
 
 test "a wrong guess is in your own voice too" {
   set_time_limit(2m)
-  tab = at_gate(kind_way, ["your father", "the mill", "the flood", "a fire"])
-  tab.click("Name it")
+  tab = open_bog()
+  finish(tab, guess: ["your father", "the mill", "the flood", "a fire"], choice: "Name it")
   expect tab.texts(css(".farewell .you"))
     == ["“Dad, the mill and the flood. It was a fire. Wasn't it?”"]
-  expect ending(tab) == ["The wrong grave"]
+  expect ending(tab) == "The wrong grave"
 }
 
 test "half a guess can't be named, but three subjects are enough to walk him around it" {
-  tab = at_gate(kind_way, the_truth[..3])
+  tab = open_bog()
+  go_to_gate(tab, guess: the_truth[..3])
   expect tab.is_disabled("Name it")
   tab.click("Walk him around it")
-  expect ending(tab) == ["The long way round"] and tab.count(css(".reply")) == 0
+  expect ending(tab) == "The long way round" and tab.count(css(".reply")) == 0
   expect tab.has_text(css(".epilogue"), "You know where it lies")
 }
 
 test "keeping silent with no guess is warm or cold by his trust" {
   (way, title) = each((kind_way, "Good company"), (clumsy_way, "Only a walk"))
-  tab = at_gate(way, [])
-  tab.click("Walk him around it")
-  expect ending(tab) == [title]
+  tab = open_bog()
+  finish(tab, way: way)
+  expect ending(tab) == title
 }
 
 // A reload plays the choice again from the guess, so a later guess would change his reply.
 test "once you've named it, your guess can't be changed, and a reload gives the same reply" {
-  tab = at_gate(kind_way, ["Nan Tully", "the chapel", "the comet", "a fire"])
-  tab.click("Name it")
+  tab = open_bog()
+  finish(tab, guess: ["Nan Tully", "the chapel", "the comet", "a fire"], choice: "Name it")
   tab.click("Notebook")
   expect tab.count(css(".guess button")) == 24 and tab.count(css(".guess button:enabled")) == 0
   reload(tab)
@@ -99,13 +88,14 @@ test "once you've named it, your guess can't be changed, and a reload gives the 
 }
 
 test "you can turn back from the gate, and your guess is kept" {
-  tab = at_gate(kind_way, ["Nan Tully"])
+  tab = open_bog()
+  go_to_gate(tab, guess: ["Nan Tully"])
   tab.press("escape")
   raise(tab, ["the winter he left"])
   tab.click("the gate")
   expect tab.texts(css("dialog [aria-pressed=true]")) == ["Nan Tully"]
   tab.click("Not yet")
-  expect ending(tab).is_empty() and gauges(tab) == ["10", "8"]
+  expect ending(tab) is none and gauges(tab) == ["10", "8"]
 }
 
 test "the gate can't be reached from the middle of the bog" {
@@ -118,19 +108,18 @@ test "the gate can't be reached from the middle of the bog" {
 test "a new walk forgets the last one, in the same bog or in another" {
   set_time_limit(2m)
   (button, is_same) = each(("Walk it again", true), ("Another bog", false))
-  tab = at_gate(kind_way, the_truth)
+  tab = open_bog()
   layout = tab.texts(css(".tussock .name"))
-  tab.click("Name it")
+  finish(tab, guess: the_truth, choice: "Name it")
   tab.click(button)
   expect gauges(tab) == ["2", "15"] and tab.count(css(".exchange")) == 0
   expect (tab.texts(css(".tussock .name")) == layout) == is_same
-  tab.click("Notebook")
-  expect tab.count(css(".guess [aria-pressed=true]")) == 0
+  expect marked(tab).is_empty()
 }
 
 test "under the bog are the event, and each subject's chain down to it" {
-  tab = at_gate(kind_way, [])
-  tab.click("Walk him around it")
+  tab = open_bog()
+  finish(tab)
   expect tab.count(css(".truth")) == 0
   tab.click("Look under the bog")
   expect tab.texts(css(".truth")) == ["Nan Tully, the chapel and the comet. It was a secret told."]

@@ -1,12 +1,7 @@
-import test_tabs { BrowserTab, css }
-import ../playing { mark_on, open_bog, raise, suspect }
+import test_tabs { css }
+import ../playing { mark_on, marked, open_bog, raise, struck, suspect }
 
 with test_tabs
-
-// The suspects that are struck out, under the notebook's first, second, third or fourth question.
-fn struck(tab: BrowserTab, question: Int) -> List<Text> {
-  tab.texts(css(".guess fieldset:nth-child({question}) s"))
-}
 
 test "each answer's clue is spelled out, and pencilled on the bog" {
   tab = open_bog()
@@ -38,9 +33,9 @@ test "the notebook keeps one suspect of each kind, and a second press takes it b
   tab.click("Notebook")
   expect tab.has_text(css(".confided"), "Nothing yet")
   suspect(tab, ["Aunt Peg", "Nan Tully", "the mill", "the flood", "the flood", "a fire"])
-  expect tab.texts(css(".guess [aria-pressed=true]")) == ["Nan Tully", "the mill", "a fire"]
+  expect marked(tab) == ["Nan Tully", "the mill", "a fire"]
   suspect(tab, ["a fire"])
-  expect tab.texts(css(".guess [aria-pressed=true]")) == ["Nan Tully", "the mill"]
+  expect marked(tab) == ["Nan Tully", "the mill"]
 }
 
 test "the notebook lists what he confides once, and strikes out what he denies" {
@@ -48,7 +43,7 @@ test "the notebook lists what he confides once, and strikes out what he denies" 
   raise(tab, ["curlews", "the forge", "curlews", "the forge"])
   tab.click("Notebook")
   expect tab.texts(css(".confided q")) == ["There's a thing I did once, but nothing was burned."]
-  expect struck(tab, 4) == ["a fire"]
+  expect struck(tab, "What happened?") == ["a fire"]
 }
 
 test "the notebook shows only what you've felt or can work out" {
@@ -96,8 +91,10 @@ test "a follow-up that rules out one of a lead's two settles the other, and stri
   expect mark_on(tab, "the chapel") == "1" and mark_on(tab, "the mill") is none
   tab.click("Notebook")
   expect tab.texts(css(".guess button:has(.raw)")) == ["the chapel 1"]
-  expect struck(tab, 2) == ["the mill", "the school", "the dance hall", "the station", "the forge"]
-  expect struck(tab, 1) == ["Big Col"] and struck(tab, 3) == ["the big wind", "the electric"]
+  expect struck(tab, "Where?")
+    == ["the mill", "the school", "the dance hall", "the station", "the forge"]
+  expect struck(tab, "Who?") == ["Big Col"]
+    and struck(tab, "When?") == ["the big wind", "the electric"]
   expect tab.texts(css(".leads p")) == ["From cutting turf: the chapel."]
 }
 
@@ -107,7 +104,7 @@ test "steps alone can settle a lead, and the guess is still yours to mark" {
   expect mark_on(tab, "the big wind") == "3" and mark_on(tab, "the chapel") == "1"
   tab.click("Notebook")
   expect tab.texts(css(".leads p")) == ["From cutting turf: the chapel."]
-  expect tab.count(css(".guess [aria-pressed=true]")) == 0
+  expect marked(tab).is_empty()
   suspect(tab, ["the mill"])
   expect tab.texts(css(".guess [aria-pressed=true] s")) == ["the mill"]
 }
@@ -129,8 +126,7 @@ test "a lead that names two times strikes out the other four" {
   raise(tab, ["the winter he left"])
   if each(true, false) { raise(tab, ["Cousin Davy"]) } else { tab.click("Ask after Cousin Davy") }
 
-  tab.click("Notebook")
-  expect struck(tab, 3) == ["the winter he left", "the big wind", "the electric", "the comet"]
+  expect struck(tab, "When?") == ["the winter he left", "the big wind", "the electric", "the comet"]
   expect mark_on(tab, "the flood") == "1–3" and mark_on(tab, "the dry summer") == "1–3"
   expect ["the big wind", "the electric", "the comet"].all(time => mark_on(tab, time) is none)
 }
@@ -141,12 +137,12 @@ test "what a lead of two times strikes out can settle an earlier lead" {
   raise(tab, ["Aunt Peg", "curlews"])
   tab.click("Notebook")
   expect tab.texts(css(".leads p")) == ["From curlews: your father or the flood."]
-  expect struck(tab, 3).is_empty()
+  expect struck(tab, "When?").is_empty()
   raise(tab, ["Big Col"])
-  tab.click("Notebook")
-  expect struck(tab, 3) == ["the winter he left", "the flood", "the dry summer", "the electric"]
+  expect struck(tab, "When?")
+    == ["the winter he left", "the flood", "the dry summer", "the electric"]
   expect mark_on(tab, "the flood") == "2–3" and mark_on(tab, "your father") == "1"
-  expect struck(tab, 1) == ["your mother", "Aunt Peg", "Cousin Davy", "Nan Tully", "Big Col"]
+  expect struck(tab, "Who?") == ["your mother", "Aunt Peg", "Cousin Davy", "Nan Tully", "Big Col"]
   expect tab.texts(css(".leads p"))
     == ["From curlews: your father.", "From Big Col: the big wind or the comet."]
 }

@@ -1,5 +1,5 @@
 import test_tabs { css }
-import ../playing { finish_kindly, gauges, open_bog, raise, reload }
+import ../playing { ending, finish, gauges, open_bog, raise, reload }
 
 with test_tabs
 
@@ -36,7 +36,7 @@ test "a walk that's under way is only given up when you say so" {
 test "a finished walk is only erased when you say so" {
   set_time_limit(2m)
   tab = open_bog()
-  finish_kindly(tab)
+  finish(tab)
   said = tab.texts(css(".exchange"))
   tab.click("New bog")
   expect tab.is_visible("Erase this finished walk?")
@@ -44,7 +44,7 @@ test "a finished walk is only erased when you say so" {
 
   expect tab.texts(css(".exchange")) == said
   reload(tab)
-  expect tab.texts(css(".exchange")) == said and tab.texts(css(".farewell h2")) == ["Good company"]
+  expect tab.texts(css(".exchange")) == said and ending(tab) == "Good company"
   tab.click("New bog")
   tab.click("Erase it")
   expect gauges(tab) == ["2", "15"] and tab.address() != "/?bog=7"

@@ -2,7 +2,7 @@
 import test_tabs { BoundingBox, BrowserTab, css, wait }
 import ../picture/brush { Point }
 import ../picture/cutting
-import ../playing { Pointer, finish_any_way, finish_kindly, go_under, open_bog, reload, touch }
+import ../playing { Pointer, cross, ending, finish, go_under, open_bog, reload, touch }
 import ../rules/bog { Bog, BogNumber }
 import ../rules/subjects { Subject }
 
@@ -21,7 +21,7 @@ test "touching the top of the knot that's nearest to New bog points at it, and k
   (width, height, above) =
     each((375, 667, 3.0), (320, 568, 4.0), (360, 640, 4.0), (375, 553, 4.0), (390, 664, 4.0))
   tab = open_bog(size: (width, height), pointer: :finger)
-  finish_kindly(tab)
+  finish(tab)
   go_under(tab)
   tab.scroll_by(css(".gauges"), 0, -200)
   knot = knots(tab, 7)[Int(Subject.electric)]
@@ -29,7 +29,7 @@ test "touching the top of the knot that's nearest to New bog points at it, and k
   expect tab.address() == "/?bog=7" and tab.count(css("dialog")) == 0
   expect tab.is_visible("Come back up") and tab.is_focused("the electric")
   reload(tab)
-  expect tab.texts(css(".farewell h2")) == ["Good company"]
+  expect ending(tab) == "Good company"
 }
 
 // The top and foot of a knot, which is 9 pixels across, and then each edge of its label.
@@ -53,7 +53,8 @@ test "on any phone, a touch on a knot or its label points at that subject, and a
   (width, height) = each((320, 553), (375, 667), (390, 844), (640, 320), (844, 390))
   bog = width + height
   tab = open_bog(bog: bog, size: (width, height), pointer: :finger)
-  finish_any_way(tab)
+  _ = cross(tab)
+  finish(tab, way: [])
   go_under(tab)
   tab.scroll_by(css(".gauges"), 0, -200)
   places = knots(tab, bog)
@@ -75,7 +76,7 @@ test "on any phone, a touch on a knot or its label points at that subject, and a
 test "on any upright phone, the title's buttons keep well away from the knots" {
   set_time_limit(2m)
   tab = open_bog(size: (375, 667), pointer: :finger)
-  finish_kindly(tab)
+  finish(tab)
   go_under(tab)
   for height in 553..=953 by 50 {
     tab.resize(320, height)
@@ -87,7 +88,7 @@ test "on any upright phone, the title's buttons keep well away from the knots" {
 test "a second tap where Come back up was looks under the bog again" {
   set_time_limit(2m)
   tab = open_bog(size: each((375, 667), (360, 740)), pointer: :finger)
-  finish_kindly(tab)
+  finish(tab)
   go_under(tab)
   before = tab.bounding_boxes(css(".onward button"))
   for _ in 0..2 {
@@ -108,7 +109,7 @@ const windows = [
 test "at any size, the buttons after an ending keep their places as you look under and come up" {
   set_time_limit(5m)
   tab = open_bog(pointer: each(Pointer.finger, :mouse))
-  finish_kindly(tab)
+  finish(tab)
   for (width, height) in windows {
     tab.resize(width, height)
     tab.focus("Another bog")
