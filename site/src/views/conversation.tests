@@ -1,4 +1,5 @@
 import test_tabs { BrowserTab, css, wait }
+import ../measuring { is_in_sight }
 import ../playing {
   finish, follow_ups_left, gauges, kind_way, mark_on, offers, open_bog, raise, reload,
 }
@@ -135,13 +136,6 @@ test "either move turns back from the notebook to the talk" {
   tab.click("Notebook")
   tab.click(each("Ask after the chapel", "Say nothing"))
   expect tab.count(css(".exchange")) == 3 and tab.is_focused(css(".conversation"))
-}
-
-// Whether all of this is within the talk's box, and not scrolled out of it.
-fn is_in_sight(tab: BrowserTab, selector: Str) -> Bool {
-  wait(1s)
-  (part, talk) = (tab.bounding_box(css(selector)), tab.bounding_box(css(".conversation")))
-  talk.y <= part.y and part.y + part.height <= talk.y + talk.height
 }
 
 // Whether the latest exchange's first line is at the very top of the talk's box.

@@ -1,5 +1,6 @@
 import random
 import test_tabs { BoundingBox, BrowserTab, css, wait }
+import ../measuring { is_in_sight, is_inside }
 import ../picture/places
 import ../playing { Pointer, go_under, mark_on, offers, open_bog, raise }
 import ../rules/bog { Spot, all_spots }
@@ -135,11 +136,25 @@ test "at any size, the foot of each label belongs to its own tussock" {
   })
 }
 
+fn window(width: Int, height: Int) -> BoundingBox {
+  BoundingBox { x: 0.0, y: 0.0, width: F64(width), height: F64(height) }
+}
+
+// A line of his answer is 23.2 pixels tall.
+const three_lines = 69.6
+
 // The walkers are painted on the canvas, so they're in view if all of that is.
 fn expect_all_in_view(tab: BrowserTab, width: Int, height: Int) {
-  for box in tab.bounding_boxes(css("canvas, .open, .open .tag, .asides button, .onward button")) {
-    expect box.x >= 0.0 and box.x + box.width <= F64(width)
-    expect box.y >= 0.0 and box.y + box.height <= F64(height)
+  parts = "body, canvas, .open, .tag, .tag > b, .truth, .gauge, .conversation, .panel button"
+  expect tab.bounding_boxes(css(parts)).all(part => is_inside(part, window(width, height)))
+  expect tab.bounding_box(css(".conversation")).height >= three_lines
+  expect not tab.overflows_horizontally(css("html, .gauges, .asides, .onward"))
+
+  // No button of the panel's lies over another, or over the bog's labels, the gauges or the talk.
+  boxes = tab.bounding_boxes(css(".panel button"))
+  rest = tab.bounding_boxes(css(".tag, .gauge, .conversation"))
+  for at, button in boxes {
+    expect not (boxes[..at] + rest).any(it => it.overlaps(button))
   }
 }
 
@@ -156,17 +171,6 @@ test "on a phone, the walkers and every move are in view, at the start and after
   }
 }
 
-fn is_inside(part: BoundingBox, whole: BoundingBox) -> Bool {
-  whole.x <= part.x
-    and part.x + part.width <= whole.x + whole.width
-    and whole.y <= part.y
-    and part.y + part.height <= whole.y + whole.height
-}
-
-fn window(width: Int, height: Int) -> BoundingBox {
-  BoundingBox { x: 0.0, y: 0.0, width: F64(width), height: F64(height) }
-}
-
 test "on a short phone, the follow-ups are in the window with the bog, and the talk scrolls alone" {
   set_time_limit(2m)
   (width, height) = each((375, 553), (320, 568))
@@ -181,25 +185,8 @@ test "on a short phone, the follow-ups are in the window with the bog, and the t
 
   talk = tab.bounding_box(css(".conversation"))
   tab.scroll_by(css(".conversation"), 0, tab.bounding_box(css(".confidence")).y - talk.y - 2.0)
-  expect is_inside(tab.bounding_box(css(".confidence q")), talk)
+  expect is_in_sight(tab, ".confidence q")
   expect tab.bounding_box(css("body")).y == 0.0
-}
-
-// A line of his answer is 23.2 pixels tall.
-const three_lines = 69.6
-
-fn expect_fits_upright(tab: BrowserTab, width: Int, height: Int) {
-  parts = "body, canvas, .tag, .tag > b, .truth, .gauge, .conversation, .panel button"
-  expect tab.bounding_boxes(css(parts)).all(part => is_inside(part, window(width, height)))
-  expect tab.bounding_box(css(".conversation")).height >= three_lines
-  expect not tab.overflows_horizontally(css("html, .gauges, .asides, .onward"))
-
-  // No button of the panel's lies over another, or over the bog's labels, the gauges or the talk.
-  boxes = tab.bounding_boxes(css(".panel button"))
-  rest = tab.bounding_boxes(css(".tag, .gauge, .conversation"))
-  for at, button in boxes {
-    expect not (boxes[..at] + rest).any(it => it.overlaps(button))
-  }
 }
 
 test "on any upright phone, all that there is to see and press is in the window, from first to last" {
@@ -215,24 +202,22 @@ test "on any upright phone, all that there is to see and press is in the window,
     (360, 600, :mouse),
   )
   tab = open_bog(size: (width, height), pointer: pointer)
-  expect_fits_upright(tab, width, height)
+  expect_all_in_view(tab, width, height)
 
   // The last of these has both follow-ups, a silence and the gate on offer.
   for subject in [
     "the forge", "cutting turf", "the school", "boats", "the wireless", "the station",
   ] {
     raise(tab, [subject])
-    wait(500ms)
-    expect_fits_upright(tab, width, height)
-    first_line = tab.bounding_box(css(".exchange:last-child .you"))
-    expect is_inside(first_line, tab.bounding_box(css(".conversation")))
+    expect is_in_sight(tab, ".exchange:last-child .you")
+    expect_all_in_view(tab, width, height)
   }
 
   tab.tap(css(".gate .tag"))
   tab.click("Walk him around it")
-  expect_fits_upright(tab, width, height)
+  expect_all_in_view(tab, width, height)
   go_under(tab)
-  expect_fits_upright(tab, width, height)
+  expect_all_in_view(tab, width, height)
 }
 
 test "a short phone has the labels as large and as far apart as a taller one" {
