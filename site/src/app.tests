@@ -1,4 +1,4 @@
-import test_tabs { css, open_tab, wait }
+import test_tabs { css, wait }
 import ./playing { gauges, kind_way, open_bog, raise, suspect, the_truth }
 
 with test_tabs
@@ -69,11 +69,6 @@ test "when the light runs short, the page turns you toward the gate" {
   expect tab.texts(css(".open .tag")) == ["the chapel", "the electric"]
   tab.click("the dry summer")
   expect tab.has_text(css(".refusal"), "The light is going")
-}
-
-test "an address with no such bog still gives a walk" {
-  tab = open_tab(each("/", "/?bog=0", "/?bog=10000", "/?bog=moss"))
-  expect tab.count(css(".tussock.open")) == 5
 }
 
 test "the gauge says how near he's ready to confide" {

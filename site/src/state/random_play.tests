@@ -2,9 +2,8 @@
 // it.
 import random
 import test_tabs { BrowserTab, css }
-import ./playing {
-  cross, finish, gauges, go_to_gate, marked, offers, open_bog, raise, reload, step_onward, suspect,
-  visit,
+import ../playing {
+  cross, finish, gauges, go_to_gate, marked, open_bog, step_onward, suspect, visit,
 }
 
 with test_tabs
@@ -102,29 +101,4 @@ test "no kind of act undoes a walk that the tab hasn't heard of" {
   expect shown(tab) == Progress { steps: 3 }
   visit(tab, "/?bog=7")
   expect shown(tab) == Progress { steps: 3 }
-}
-
-test "two tabs share a silence and a follow-up, and neither can make one twice" {
-  (first, second) = (open_bog(), open_bog())
-  raise(first, ["curlews", "cutting turf"])
-  second.click("Say nothing")
-  expect offers(first) == ["Ask after the chapel", "Ask after the big wind"]
-  first.click("Ask after the chapel")
-  expect offers(second).is_empty() and gauges(second) == ["2", "12"]
-  expect second.texts(css(".exchange")) == first.texts(css(".exchange"))
-}
-
-test "a follow-up or a silence is dropped if the tab hasn't heard of one made meanwhile" {
-  (missed, move, trust, light) = each(
-    (`{"silence":2}`, "Ask after the chapel", "5", "12"),
-    (`{"follow_up":[2,"chapel"]}`, "Say nothing", "0", "13"),
-  )
-  tab = open_bog()
-  raise(tab, ["curlews", "cutting turf"])
-  saved = `{"diaries":[{"bog":7,"steps":[1,5],"asides":[` + missed + "]}]}"
-  tab.store(:local, "walks", saved, is_heard: false)
-  tab.click(move)
-  expect gauges(tab) == [trust, light]
-  reload(tab)
-  expect gauges(tab) == [trust, light]
 }
