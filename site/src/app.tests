@@ -1,5 +1,5 @@
 import test_tabs { css, wait }
-import ./playing { gauges, kind_way, open_bog, raise, suspect, the_truth }
+import ./playing { gauges, kind_way, open_bog, raise, refusal, suspect, the_truth }
 
 with test_tabs
 
@@ -59,7 +59,23 @@ test "a step that can't be taken costs nothing, and the page says why" {
   expect tab.has_text(css(".refusal"), "standing on that one")
   expect gauges(tab) == ["4", "14"]
   tab.click("the mill")
-  expect tab.count(css(".refusal span")) == 0
+  expect refusal(tab) is none
+}
+
+test "the note about a refused step outlasts a mark, and goes with a follow-up or a silence" {
+  too_far = "That's too far to step. Choose a pale label beside you."
+  tab = open_bog()
+  raise(tab, ["curlews", "cutting turf", "bees"])
+  expect refusal(tab) == too_far
+  tab.click("Notebook")
+  suspect(tab, ["Aunt Peg", "stolen money"])
+  expect refusal(tab) == too_far
+  tab.click("Ask after the big wind")
+  expect refusal(tab) is none
+  raise(tab, ["bees"])
+  expect refusal(tab) == too_far
+  tab.click("Say nothing")
+  expect refusal(tab) is none and gauges(tab) == ["5", "12"]
 }
 
 test "when the light runs short, the page turns you toward the gate" {

@@ -134,3 +134,6 @@ pub fn struck(tab: BrowserTab, question: Str) -> List<Text> {
   tab.click("Notebook")
   tab.texts(in_row(question, css("s")))
 }
+
+// The note over the bog about a step that couldn't be taken, if there is one.
+pub fn refusal(tab: BrowserTab) -> Text? { tab.texts(css(".refusal span")).first() }

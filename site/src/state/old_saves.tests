@@ -44,3 +44,11 @@ test "the first release's walk outlasts a move in another bog, and stays gone on
   visit(tab, "/?bog=4321")
   expect gauges(tab) == ["2", "15"]
 }
+
+test "the first release's walk is passed over once a later release has saved its own" {
+  tab = open_bog()
+  tab.store(:local, "walk", `{"bog":7,"steps":[1,5]}`)
+  tab.store(:local, "walks", `{"diaries":[{"bog":7,"steps":[3]}]}`)
+  reload(tab)
+  expect tab.texts(css(".underfoot .name")) == ["Big Col"] and gauges(tab) == ["4", "14"]
+}

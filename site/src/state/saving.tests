@@ -1,6 +1,8 @@
 // What one tab saves, and what it does when it can't.
 import test_tabs { css }
-import ../playing { ending, finish, gauges, marked, open_bog, raise, reload, suspect, visit }
+import ../playing {
+  clumsy_way, ending, finish, gauges, marked, open_bog, raise, reload, suspect, visit,
+}
 
 with test_tabs
 
@@ -49,6 +51,19 @@ test "an ending can't be taken back by a reload, and is only counted once" {
     tab.click("Walk it again")
     reload(tab)
   }
+}
+
+test "an ending that you've found is still counted once its walk is erased" {
+  set_time_limit(2m)
+  tab = open_bog()
+  finish(tab)
+  for button in ["New bog", "Erase it"] { tab.click(button) }
+
+  visit(tab, "/?bog=7")
+  expect gauges(tab) == ["2", "15"]
+  finish(tab, way: clumsy_way)
+  expect ending(tab) == "Only a walk"
+  expect tab.texts(css(".found")) == ["Bog 7. You've found 2 of the 6 endings."]
 }
 
 test "saved text that can't be read gives a fresh walk" {

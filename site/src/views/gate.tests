@@ -1,7 +1,7 @@
 import test_tabs { css }
 import ../playing {
-  clumsy_way, ending, finish, gauges, go_to_gate, kind_way, marked, open_bog, raise, reload,
-  the_truth,
+  clumsy_way, ending, finish, gauges, go_to_gate, go_under, kind_way, marked, offers, open_bog,
+  raise, refusal, reload, the_truth,
 }
 
 with test_tabs
@@ -96,6 +96,39 @@ test "you can turn back from the gate, and your guess is kept" {
   expect tab.texts(css("dialog [aria-pressed=true]")) == ["Nan Tully"]
   tab.click("Not yet")
   expect ending(tab) is none and gauges(tab) == ["10", "8"]
+}
+
+test "you can linger in the last row until the light has gone, and still choose" {
+  set_time_limit(2m)
+  tab = open_bog()
+  raise(tab, kind_way)
+  expect tab.texts(css(".onward .hint")) == ["There's light to linger by."]
+  tab.click("Go to the gate")
+  expect tab.is_visible("Mark what you think is down there. His trust stands at 10.")
+  tab.click("Not yet")
+  for _ in 0..4 { raise(tab, ["the winter he left", "the flood"]) }
+
+  expect gauges(tab)[1] == "1"
+  expect tab.texts(css(".onward .hint")) == ["There's light to linger by."]
+  raise(tab, ["the winter he left"])
+  expect tab.texts(css(".onward .hint")) == ["The light has gone."]
+  expect tab.count(css(".tussock.open")) == 0
+  expect offers(tab) == ["Ask after your mother", "Ask after dogs"]
+  finish(tab, way: [])
+  expect ending(tab) == "Good company"
+}
+
+test "after the ending a step is refused, and looking under the bog lasts until a reload" {
+  set_time_limit(2m)
+  tab = open_bog()
+  finish(tab)
+  expect tab.texts(css(".farewell .you")) == ["“Will I put the kettle on?”"]
+  raise(tab, ["bees"])
+  expect refusal(tab) == "The walk is over." and gauges(tab) == ["10", "9"]
+  go_under(tab)
+  expect refusal(tab) is none
+  reload(tab)
+  expect tab.count(css(".stage.under")) == 0 and tab.is_visible("Look under the bog")
 }
 
 test "the gate can't be reached from the middle of the bog" {

@@ -1,5 +1,5 @@
 import test_tabs { css }
-import ../playing { ending, finish, gauges, open_bog, raise, reload }
+import ../playing { ending, finish, gauges, marked, open_bog, raise, reload, suspect, visit }
 
 with test_tabs
 
@@ -54,6 +54,17 @@ test "on the near bank, New bog asks nothing" {
   tab = open_bog()
   tab.click("New bog")
   expect tab.count(css("dialog")) == 0 and tab.address() != "/?bog=7"
+}
+
+test "a mark alone isn't a move, so New bog erases it without asking" {
+  tab = open_bog()
+  tab.click("Notebook")
+  expect tab.texts(css(".leads p")) == ["None yet. Look for subjects at 2 links."]
+  suspect(tab, ["Aunt Peg"])
+  tab.click("New bog")
+  expect tab.count(css("dialog")) == 0 and tab.address() != "/?bog=7"
+  visit(tab, "/?bog=7")
+  expect marked(tab).is_empty()
 }
 
 test "the sound begins off, and the walk goes on with it on" {
