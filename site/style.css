@@ -1,3 +1,4 @@
+/* The parts of the page come first, spaced for a small window. The four layouts follow them. */
 @import "stet/look";
 
 @palette { color: #e2b45f; gray: warm }
@@ -5,20 +6,21 @@
 :root {
   --font-sans: "Iowan Old Style", "Palatino Linotype", Palatino, Georgia, "Liberation Serif", serif;
   --font-heading: var(--font-sans);
-  --font-size: 17px;
+  --font-size: 15px;
   --peat: #1a1712;
   --cream: #f3ead3;
   --faded: #b5aa92;
   --lamp: #f0c674;
+  --gutter: 0.9rem; /* at each side of the panel */
 }
 
 body { margin: 0; background: var(--peat); }
 
+/* The stage and the panel are side by side, unless a layout puts one under the other. */
 .game {
   display: grid;
-  grid-template: minmax(0, 1fr) / minmax(0, 1fr) clamp(20rem, 30vw, 27rem);
+  grid-template: minmax(0, 1fr) / minmax(0, 1fr) var(--panel-width);
   height: 100dvh;
-  min-height: 34rem;
   color: var(--cream);
 }
 
@@ -161,15 +163,15 @@ button.tussock.open, button.gate.open { cursor: pointer; }
 }
 
 .panel p { margin: 0; }
-.panel > header { display: flex; align-items: center; padding: 1rem 0.8rem 0.4rem 1.4rem; }
-.panel h1 { margin: 0 auto 0 0; font-size: 1.35rem; font-weight: 600; line-height: 1.15; }
+.panel > header { display: flex; align-items: center; }
+.panel h1 { margin: 0 auto 0 0; font-size: 1.15rem; font-weight: 600; line-height: 1.15; }
 .panel h1 em { color: var(--lamp); font-weight: 400; white-space: nowrap; }
 
 .gauges {
   display: grid;
   grid-template-columns: 1fr auto auto;
   gap: 0.35rem 0.9rem;
-  padding: 0.3rem 1.4rem;
+  padding: 0 var(--gutter);
 }
 
 .openness { grid-column: 1 / -1; font-style: italic; }
@@ -190,7 +192,7 @@ button.tussock.open, button.gate.open { cursor: pointer; }
 
 .pips .lit { background: var(--lit); }
 
-.panel [role=tablist] { flex: none; padding-inline: 1.4rem; }
+.panel [role=tablist] { flex: none; padding-inline: var(--gutter); }
 
 .panel [role=tabpanel] {
   display: grid;
@@ -201,23 +203,23 @@ button.tussock.open, button.gate.open { cursor: pointer; }
   padding: 0;
 }
 
-.conversation, .notebook { padding: 1rem 1.4rem; overflow-y: auto; line-height: 1.45; }
+.conversation, .notebook { padding: 0.5rem var(--gutter); overflow-y: auto; line-height: 1.45; }
 .opening { display: grid; gap: 0.7rem; color: var(--faded); }
 .opening p:first-child { color: var(--cream); font-size: 1.15rem; }
 .opening strong { color: var(--lamp); font-weight: 400; }
 
 .exchange {
   display: grid;
-  gap: 0.35rem;
-  margin-top: 1.1rem;
-  padding-top: 1.1rem;
+  gap: 0.15rem;
+  margin-top: 0.7rem;
+  padding-top: 0.7rem;
   border-top: 1px solid #332e23;
 }
 
 .exchange:not(:last-child) { opacity: 0.72; }
 .you { color: var(--lamp); }
 .gesture { color: var(--faded); font-size: 0.9rem; font-style: italic; }
-.him { font-size: 1.08rem; }
+.him { font-size: 1rem; }
 
 .confidence {
   padding: 0.45rem 0.8rem;
@@ -237,7 +239,7 @@ button.tussock.open, button.gate.open { cursor: pointer; }
   display: grid;
   grid-template-columns: 1fr 1fr 4.4rem;
   gap: 0.4rem;
-  padding: 0.6rem 1.4rem;
+  padding: 0.3rem var(--gutter);
   border-top: 1px solid #332e23;
 }
 
@@ -305,19 +307,32 @@ button.tussock.open, button.gate.open { cursor: pointer; }
   flex-wrap: wrap;
   align-items: center;
   gap: 0.5rem;
-  padding: 0.7rem 1.4rem;
+  padding: 0.5rem var(--gutter);
   border-top: 1px solid #332e23;
 }
 
 .onward > * { flex: 1 1 auto; }
+.onward button { padding-inline: 0.5rem; }
 
 /* After an ending the buttons' places don't depend on their words, so that a second press on the
    one that changes never lands on one that erases the walk. */
-.onward.ended { display: grid; grid-template-columns: 1fr 1fr; }
-.ended .look { grid-column: 1 / -1; }
+.onward.ended {
+  display: grid;
+  grid-template-columns: 1.4fr 1fr 1fr;
+  gap: 0.4rem;
+  padding-block: 0.3rem;
+}
+
+.ended button {
+  min-width: 0;
+  height: 44px;
+  padding: 0 0.2rem;
+  line-height: 1.15;
+  white-space: normal;
+}
 
 dialog { background: var(--peat); color: var(--cream); }
-dialog.at-gate { width: min(46rem, 100vw - 1rem); max-width: none; }
+dialog.at-gate { width: min(46rem, 100vw - 1rem); max-width: none; padding: 1rem; }
 dialog::backdrop { background: rgb(8 10 20 / 0.55); }
 
 dialog header {
@@ -340,7 +355,7 @@ dialog h2, dialog p { margin: 0; }
 .choices {
   display: grid;
   grid-template-columns: 1fr 1fr;
-  gap: 1.4rem;
+  gap: 0.8rem;
   padding-top: 1rem;
   border-top: 1px solid #332e23;
 }
@@ -359,7 +374,7 @@ dialog h2, dialog p { margin: 0; }
 .epilogue { color: #d9cfb6; }
 
 /* The help. */
-dialog.help { width: min(38rem, 100vw - 1rem); max-width: none; }
+dialog.help { width: min(38rem, 100vw - 1rem); max-width: none; padding: 1rem; }
 dialog.help > p { margin-top: 0.8rem; }
 .help strong { color: var(--lamp); font-weight: 400; }
 .grounds { display: grid; gap: 0.35rem; margin: 0.9rem 0; padding: 0; }
@@ -374,44 +389,108 @@ dialog.help > p { margin-top: 0.8rem; }
 
 .grounds .mark { text-align: center; }
 
-/* On a phone or an upright tablet, everything draws closer together. */
-@media (max-width: 639px), (max-height: 577px), (orientation: portrait) {
-  :root { --font-size: 15px; }
-  .panel h1 { font-size: 1.15rem; }
-  dialog.at-gate, dialog.help { padding: 1rem; }
-  .at-gate .choices { gap: 0.8rem; }
+/* The layouts. A window gets just one of these four, and no block below overrides another.
 
-  .gauges { padding: 0.5rem 0.9rem 0; }
-  .panel [role=tablist] { padding-inline: 0.9rem; }
-  .conversation, .notebook, .onward { padding: 0.5rem 0.9rem; }
-  .asides { padding: 0.3rem 0.9rem; }
-  .exchange { gap: 0.15rem; margin-top: 0.7rem; padding-top: 0.7rem; }
-  .him { font-size: 1rem; }
-  .onward button { padding-inline: 0.5rem; }
-  .onward.ended { grid-template-columns: 1.4fr 1fr 1fr; gap: 0.4rem; padding-block: 0.3rem; }
-  .ended .look { grid-column: auto; }
-  .ended button { min-width: 0; height: 44px; padding: 0 0.2rem; line-height: 1.15; white-space: normal; }
+   Layout     Window, in pixels                     The panel is
+   Wide       landscape, 640 up by 578 up           beside the bog, with more space
+   Sideways   landscape, 640 up by 577 or less      beside the bog
+   Stacked    portrait and 656 or more tall,        under the bog
+              or landscape and under 640 wide
+   Short      portrait and 655 or less tall         under the bog, which loses some sky
+
+   A rem is 16 pixels in all of them. A window that's less than a layout's min-height scrolls. */
+
+/* Wide. 640 pixels is the narrowest panel, and as much again for the bog. `revert-layer` gives back
+   the sizes of Stet's look. */
+@media (orientation: landscape) and (width > 639px) and (height > 577px) {
+  :root { --font-size: 17px; --gutter: 1.4rem; }
+  .game { --panel-width: clamp(20rem, 30vw, 27rem); min-height: 34rem; }
+  .panel > header { padding: 1rem 0.8rem 0.4rem var(--gutter); }
+  .panel h1 { font-size: 1.35rem; }
+  .gauges { padding-block: 0.3rem; }
+  .conversation, .notebook { padding-block: 1rem; }
+  .exchange { gap: 0.35rem; margin-top: 1.1rem; padding-top: 1.1rem; }
+  .him { font-size: 1.08rem; }
+  .asides { padding-block: 0.6rem; }
+  .onward, .onward.ended { gap: 0.5rem; padding-block: 0.7rem; }
+  .onward.ended { grid-template-columns: 1fr 1fr; }
+  .ended .look { grid-column: 1 / -1; }
+  .choices { gap: 1.4rem; }
+  dialog.at-gate, dialog.help { padding: revert-layer; }
+
+  .onward button {
+    min-width: revert-layer;
+    height: revert-layer;
+    padding: revert-layer;
+    line-height: revert-layer;
+    white-space: revert-layer;
+  }
 }
 
-/* On a phone that's on its side, the whole bog fits the window, so that there's no scrolling. */
-@media (max-height: 577px) and (min-width: 640px) and (orientation: landscape) {
-  .game { grid-template-columns: minmax(0, 1fr) clamp(18.5rem, 40vw, 27rem); min-height: 0; }
-  .panel > header { padding: 0.2rem 0.4rem 0 0.9rem; }
-  .gauges { padding-top: 0; }
+/* Sideways. It has no min-height, so the whole bog fits the window, however low that is. */
+@media (orientation: landscape) and (width > 639px) and (height <= 577px) {
+  .game { --panel-width: clamp(18.5rem, 40vw, 27rem); }
+  .panel > header { padding: 0.2rem 0.4rem 0 var(--gutter); }
 }
 
-/* Otherwise the panel goes under the bog. */
-@media (max-width: 639px), (orientation: portrait) {
-  .game { grid-template: minmax(24rem, 60fr) minmax(0, 40fr) / minmax(0, 1fr); min-height: 41rem; }
-  .game:has(.over:not(.under)) { grid-template-rows: minmax(0, 40fr) minmax(0, 60fr); }
+/* Stacked. The bog's 60% of 41rem, which is 656 pixels, is the least that its labels need. */
+@media (orientation: portrait) and (height > 655px), (orientation: landscape) and (width <= 639px) {
+  .game { --least-stage: 0; min-height: 41rem; }
+  .panel > header { padding: 0.3rem 0.4rem 1rem var(--gutter); }
+  .gauges { padding-top: 0.5rem; }
+  .refusal { top: 2.8rem; } /* below the title */
+}
+
+/* Short. The picture stays as tall as Stacked's least, so that the labels keep their size and
+   spacing, and the stage cuts off the top of its sky. With the panel that makes 552 pixels, which
+   fits a 553-pixel phone. */
+@media (orientation: portrait) and (height <= 655px) {
+  .game {
+    --least-picture: 24.5rem; /* about 60% of 41rem */
+    --spare-sky: 2.5rem; /* as much as leaves the gate's label clear of the title */
+    --least-stage: calc(var(--least-picture) - var(--spare-sky));
+    --least-panel: 12.5rem; /* the gauges, the tabs, three lines of talk and a row of buttons */
+    min-height: calc(var(--least-stage) + var(--least-panel));
+  }
+
+  .stage:not(.over) .picture { min-height: var(--least-picture); }
+  .panel > header { padding: 0 0.4rem 1rem var(--gutter); }
+  .panel h1 { font-size: 1rem; }
+  .gauges { column-gap: 0.6rem; padding-top: 0.3rem; line-height: 1.2; white-space: nowrap; }
+  .panel [role=tab] { height: 2.5rem; min-height: 0; }
+  .asides { padding-block: 0.2rem; }
+
+  /* With the sky gone, the note goes between the gate's label and the last row. */
+  .refusal {
+    --picture-top: calc(100% - var(--least-picture));
+    --gate-label-foot: 6rem; /* down the picture, given `gate` in picture/places.stet */
+    inset: calc(var(--picture-top) + var(--gate-label-foot)) 0.3rem auto;
+    font-size: 0.85rem;
+    line-height: 1.1;
+  }
+
+  .refusal span { padding-block: 0.2em; }
+}
+
+/* Stacked and Short both put the panel under the bog. */
+@media (orientation: portrait), (width <= 639px) {
+  .game {
+    --stage-row: minmax(var(--least-stage), 60fr);
+    --panel-row: minmax(0, 40fr);
+    grid-template: var(--stage-row) var(--panel-row) / minmax(0, 1fr);
+  }
+
+  /* The ending gets the larger share, and that leaves the bog too small for its labels. */
+  .game:has(.over:not(.under)) { --stage-row: minmax(0, 40fr); --panel-row: minmax(0, 60fr); }
   .over:not(.under) .tussock { display: none; }
+
   .panel { border-left: 0; }
+  .legend, .openness { display: none; }
 
   /* The title and its buttons move up into the sky. Only the buttons take a touch. */
   .panel > header {
     position: absolute;
     inset: 0 0 auto;
-    padding: 0.3rem 0.4rem 1rem 0.9rem;
     background: linear-gradient(rgb(10 14 26 / 0.75), transparent);
     pointer-events: none;
   }
@@ -420,14 +499,11 @@ dialog.help > p { margin-top: 0.8rem; }
 
   /* Under the bog there's no sky, so the picture moves down to keep its knots from those buttons. */
   .stage.under { margin-top: 1.75rem; }
-
-  .refusal { top: 2.8rem; }
-  .legend, .openness { display: none; }
 }
 
-/* Under a small bog there's no room for two rows of buttons, so the way to the gate goes beside the
-   tabs. */
-@media (max-height: 760px) and (orientation: portrait) {
+/* In Short, and in an upright Stacked up to 760 pixels tall, the panel has no room for two rows of
+   buttons. So the way to the gate goes beside the tabs. */
+@media (orientation: portrait) and (height <= 760px) {
   .panel { display: grid; grid-template: auto auto minmax(0, 1fr) / minmax(0, 1fr); }
   .panel [role=tablist], .onward.last-row { grid-area: 2 / 1; }
   .onward.last-row { justify-self: end; z-index: 1; padding-block: 0; border: 0; }
@@ -435,24 +511,8 @@ dialog.help > p { margin-top: 0.8rem; }
   .last-row button { height: 2rem; min-height: 0; }
 }
 
-/* A short phone gives up the top of the sky and some spacing, so that nothing is below the window
-   and the labels keep their room. */
-@media (max-height: 655px) and (orientation: portrait) {
-  .game { grid-template-rows: minmax(22rem, 60fr) minmax(0, 40fr); min-height: 34.5rem; }
-  .stage:not(.over) .picture { min-height: 24.5rem; }
-  .panel > header { padding-top: 0; }
-  .panel h1 { font-size: 1rem; }
-  .gauges { column-gap: 0.6rem; padding-top: 0.3rem; line-height: 1.2; white-space: nowrap; }
-  .panel [role=tab] { height: 2.5rem; min-height: 0; }
-  .asides { padding-block: 0.2rem; }
-
-  /* With the sky gone, this goes between the gate's label and the last row. */
-  .refusal { inset: calc(100% - 18.5rem) 0.3rem auto; font-size: 0.85rem; line-height: 1.1; }
-  .refusal span { padding-block: 0.2em; }
-}
-
-/* On a narrow stage a mark sits on its own mound, between the rings, and is cut down to its number.
-   The walkers stand there too, so the tussock underfoot goes without. */
+/* In any layout, a mark on a narrow stage sits on its own mound, between the rings, and is cut down
+   to its number. The walkers stand there too, so the tussock underfoot goes without. */
 @container (max-width: 760px) {
   .tag { padding-inline: 0.35em; line-height: 1.05; }
 
@@ -466,6 +526,8 @@ dialog.help > p { margin-top: 0.8rem; }
     line-height: 1.15;
   }
 
+  /* The word "links" takes no room, but a screen reader still reads it. display: none would hide it
+     from both. */
   .tag .unit { font-size: 0; }
   .underfoot .tag > b { display: none; }
 }
