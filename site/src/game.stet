@@ -88,29 +88,27 @@ fn had_to_catch_up() -> Bool {
   shown_diary() != seen
 }
 
-pub fn step(to: Spot) {
+// A move that you try to make, which the rules may not allow.
+pub type Attempt = step(to: Spot) | follow_up(subject: Subject) | silence
+
+pub fn make_move(attempt: Attempt) {
   if had_to_catch_up() { return }
-  if not @walk.step(to, hunch: @guess.trouble) {
-    @refusal = @walk.reach(to)
-    return
+  hunch = @guess.trouble
+  is_made = match attempt {
+    :step(to) => @walk.step(to, hunch: hunch)
+    :follow_up(subject) => @walk.follow_up(subject, hunch: hunch)
+    :silence => @walk.keep_silence(hunch: hunch)
   }
 
-  @refusal = none
-  save()
-  if @walk.exchanges.last() is some(last) { sound.step(last.ground, to) }
-}
-
-pub fn follow_up(subject: Subject) {
-  if had_to_catch_up() or not @walk.follow_up(subject, hunch: @guess.trouble) { return }
-  @refusal = none
-  save()
-  if @walk.exchanges.last() is some(last) { sound.step(last.ground, @walk.bog.spot_of(subject)) }
-}
-
-pub fn keep_silence() {
-  if had_to_catch_up() or not @walk.keep_silence(hunch: @guess.trouble) { return }
-  @refusal = none
-  save()
+  if is_made {
+    @refusal = none
+    save()
+    if @walk.exchanges.last() is some(last) and last.move != :silence {
+      sound.play_ground(last.ground, @walk.bog.spot_of(last.subject))
+    }
+  } else if attempt is :step(to) {
+    @refusal = @walk.reach(to)
+  }
 }
 
 pub fn point_at(subject: Subject?) { @pointed_at = subject }

@@ -1,4 +1,5 @@
-// The sound of a step. It's off until it's asked for.
+// The sound of the ground at a subject that you raise, by a step or a follow-up. It's off until it's
+// asked for.
 import browser
 import ./rules/history { Ground }
 
@@ -10,7 +11,7 @@ var audio: AudioContext? = none
 // The notes of a pentatonic scale in hertz, so that any walk over firm ground makes a tune.
 const scale = [293.66, 329.63, 392.0, 440.0, 493.88, 587.33]
 
-// The sound waits for you to land. This is in seconds.
+// The sound waits for you to land, or as long after a follow-up. This is in seconds.
 const landing = 0.45
 
 data Note { frequency: F64, volume: F64, seconds: F64, delay: F64 = landing }
@@ -23,7 +24,7 @@ pub fn toggle() {
   }
 }
 
-pub fn step(ground: Ground, number: Size) {
+pub fn play_ground(ground: Ground, number: Size) {
   if not @is_on { return }
   for note in notes_for(ground, number) { ring(note) }
 }

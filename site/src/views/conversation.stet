@@ -101,7 +101,7 @@ pub view Asides() {
         <button
           on.click={
             Window.focus("talk")
-            game.follow_up(subject)
+            game.make_move(:follow_up(subject))
           }
         >
           "Ask after {subject.label}"
@@ -112,7 +112,7 @@ pub view Asides() {
           class="silence"
           on.click={
             Window.focus("talk")
-            game.keep_silence()
+            game.make_move(:silence)
           }
         >
           "Say nothing"

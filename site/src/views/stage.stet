@@ -62,7 +62,7 @@ view Tussock(spot: Spot, place: Point) {
     aria-label={@subject.label}
     aria-describedby="tag-{spot}"
     tabindex={if @reach == :open or game.is_under { 0 } else { -1 }}
-    on.click={if game.is_under { game.point_at(@subject) } else { game.step(spot) }}
+    on.click={if game.is_under { game.point_at(@subject) } else { game.make_move(:step(spot)) }}
     on.pointerenter={game.point_at(@subject)}
     on.pointerleave={game.point_at(none)}
     on.focus={game.point_at(@subject)}
