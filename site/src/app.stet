@@ -2,7 +2,8 @@ import widgets/dialog
 import widgets/tooltips
 import ./game
 import ./rules/shelf { Shelf }
-import ./views/gate { GateDialog, Onward }
+import ./views/farewell { AfterEnding }
+import ./views/gate { GateDialog }
 import ./views/panel { Panel }
 import ./views/stage { Stage }
 import ./views/toolbar
@@ -11,12 +12,12 @@ import ./views/toolbar
 claim before game.save() { game.had_to_catch_up() returned false }
 
 // Only New bog and the buttons after an ending can erase a walk.
-claim never uses Shelf.forget except [Shelf.keep, game.begin_another]
-claim never uses game.begin_another except [toolbar.give_up_walk, Onward]
-claim never uses game.begin_again except [Onward]
+claim never uses Shelf.forget except [Shelf.keep, game.begin_another, game.begin_next]
+claim never uses game.begin_another except [toolbar.ask_for_new_bog]
+claim never uses game.begin_next except [AfterEnding]
 
 // New bog only erases a walk that you've made a move in if you agree.
-claim before toolbar.give_up_walk() {
+claim before game.begin_another() {
   game.has_moved() returned false or dialog.confirm returned true
 }
 

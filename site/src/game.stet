@@ -161,14 +161,26 @@ fn open(diary: Diary) {
 
 pub fn has_moved() -> Bool { not @walk.exchanges.is_empty() }
 
-pub fn begin_again() {
-  if had_to_catch_up() { return }
-  open(Diary { bog: @walk.bog.number })
-  save()
+// Erases the walk, however far it has got, and goes to another bog.
+pub fn begin_another() {
+  if not had_to_catch_up() { leave_bog() }
 }
 
-pub fn begin_another() {
+pub type NextWalk = same_bog | another_bog
+
+// Erases a walk that has ended, and begins the next.
+pub fn begin_next(next: NextWalk) {
   if had_to_catch_up() { return }
+  match next {
+    :same_bog => {
+      open(Diary { bog: @walk.bog.number })
+      save()
+    }
+    :another_bog => leave_bog()
+  }
+}
+
+fn leave_bog() {
   left = @walk.bog.number
   @shelf.change(it => it.forget(left))
 

@@ -1,5 +1,5 @@
-// The sound of the ground at a subject that you raise, by a step or a follow-up. It's off until it's
-// asked for.
+// The sound of the ground at a subject that you raise, by a step or a follow-up. It's off until
+// it's asked for.
 import browser
 import ./rules/history { Ground }
 

@@ -6,7 +6,7 @@ import ../rules/talk { most_trust }
 import ../words/narration
 import ../words/small_talk
 import ../words/speech
-import ./gate { Farewell }
+import ./farewell { Farewell }
 import ./marks { Mark }
 
 pub view Conversation() {

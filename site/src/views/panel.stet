@@ -2,7 +2,8 @@
 import widgets/tabs
 import ../game
 import ./conversation { Asides, Conversation, Gauges }
-import ./gate { Onward }
+import ./farewell { AfterEnding }
+import ./gate { WayToGate }
 import ./notebook { Notebook }
 import ./toolbar { Toolbar }
 
@@ -41,6 +42,7 @@ pub view Panel() {
       }
     </tabs.Panel>
     <Asides/>
-    <Onward/>
+    <WayToGate/>
+    <AfterEnding/>
   </aside>
 }

@@ -16,7 +16,7 @@ pub view Toolbar() {
       icon={if sound.is_on { icons.volume_2 } else { icons.volume_x }}
       on.press={sound.toggle()}
     />
-    <Tool label="New bog" icon={icons.rotate_ccw} on.press={leave_bog()}/>
+    <Tool label="New bog" icon={icons.rotate_ccw} on.press={ask_for_new_bog()}/>
   </header>
   if @shows_help { <Help on.close={@shows_help = false}/> }
 }
@@ -27,10 +27,10 @@ view Tool(label: Str, icon: icons.Drawing, on.press) {
   </button>
 }
 
-action leave_bog() {
+action ask_for_new_bog() {
   skip if running
 
-  if not game.has_moved() or await is_sure() { give_up_walk() }
+  if not game.has_moved() or await is_sure() { game.begin_another() }
 }
 
 fn is_sure() -> Bool {
@@ -47,6 +47,3 @@ fn is_sure() -> Bool {
     await dialog.confirm("Give up this walk?", detail, accept: "Give it up", decline: "Walk on")
   }
 }
-
-// app.stet claims when this may be called.
-fn give_up_walk() { game.begin_another() }

@@ -1,0 +1,36 @@
+// How the walk turned out, and what you can do after it.
+import ../game
+import ../rules/ending { Ending, Parting }
+import ../words/endings
+import ../words/speech
+
+pub view Farewell(parting: Parting) {
+  // The ending is read from its first line, though the talk has been following its last.
+  task come_into_view {
+    await next_draw()
+    Window.scroll_to("farewell")
+  }
+
+  <article id="farewell" class="exchange farewell" tabindex="-1">
+    <p class="you">"“{endings.last_words(parting.choice)}”"</p>
+    if parting.reply is some(reply) { <p class="him reply">"“{speech.words(reply)}”"</p> }
+    <h2>{endings.title(parting.ending)}</h2>
+    <p class="epilogue">{endings.epilogue(parting.ending)}</p>
+    <p class="hint found">
+      "Bog {game.walk.bog.number}. You've found {game.endings_found} of the {Ending.all.size} endings."
+    </p>
+  </article>
+}
+
+// The panel's footer once the walk is over. Two of its buttons erase the walk without asking.
+pub view AfterEnding() {
+  if game.is_over {
+    <footer class="onward ended">
+      <button class="primary look" on.click={game.look_under(not game.is_under)}>
+        if game.is_under { "Come back up" } else { "Look under the bog" }
+      </button>
+      <button on.click={game.begin_next(:same_bog)}>"Walk it again"</button>
+      <button on.click={game.begin_next(:another_bog)}>"Another bog"</button>
+    </footer>
+  }
+}
