@@ -1,7 +1,10 @@
 import widgets/dialog
 import widgets/tooltips
-import ./game
 import ./rules/shelf { Shelf }
+import ./state/game
+import ./state/looking
+import ./state/other_tabs
+import ./state/saving
 import ./views/farewell { AfterEnding }
 import ./views/gate { GateDialog }
 import ./views/panel { Panel }
@@ -9,7 +12,7 @@ import ./views/stage { Stage }
 import ./views/toolbar
 
 // No move is saved without first seeing that the walk hasn't changed in another tab.
-claim before game.save() { game.had_to_catch_up() returned false }
+claim before saving.keep(_) { other_tabs.had_to_catch_up() returned false }
 
 // Only New bog and the buttons after an ending can erase a walk.
 claim never uses Shelf.forget except [Shelf.keep, game.begin_another, game.begin_next]
@@ -25,7 +28,7 @@ view Page() {
   <main class="game dark">
     <Stage/>
     <Panel/>
-    if game.is_choosing { <GateDialog/> }
+    if looking.is_choosing { <GateDialog/> }
     <dialog.ConfirmDialog/>
     <tooltips.Tooltips/>
   </main>

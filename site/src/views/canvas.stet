@@ -1,15 +1,16 @@
 // The canvas, and the loop that paints it.
 import browser
-import ../game
 import ../picture/brush { Brush }
 import ../picture/motion { Motion }
 import ../picture/scene
+import ../state/game
+import ../state/looking
 
 pub view Canvas() {
   <canvas
     role="img"
     aria-label={
-      if game.is_under { "The history under the bog" } else { "A bog, with a house beyond it" }
+      if looking.is_under { "The history under the bog" } else { "A bog, with a house beyond it" }
     }
     on.mount={await animate(element)}
   ></canvas>
@@ -22,12 +23,12 @@ fn animate(canvas: HTMLCanvasElement) {
   picture = document.query_selector("div#picture") else panic("the stage always has one")
   loop {
     now = await Window.next_frame()
-    motion.advance(game.walk, (now - last_frame) / 1000.0, game.is_under)
+    motion.advance(game.walk, (now - last_frame) / 1000.0, looking.is_under)
     last_frame = now
 
     // For someone who asks for less motion, time stands still, and the rings show each tremor.
     is_still = Window.matches_media("(prefers-reduced-motion: reduce)")
-    if is_still { motion = Motion.at_rest(game.walk, game.is_under) }
+    if is_still { motion = Motion.at_rest(game.walk, looking.is_under) }
     time = if is_still { 0.0 } else { now / 1000.0 }
 
     // On a short phone the picture is taller than the canvas, and loses the top of its sky.
@@ -38,7 +39,7 @@ fn animate(canvas: HTMLCanvasElement) {
       Brush { pen, width, height, time, dusk: motion.dusk },
       game.walk,
       motion,
-      game.in_view,
+      looking.in_view,
     )
   }
 }

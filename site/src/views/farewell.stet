@@ -1,6 +1,8 @@
 // How the walk turned out, and what you can do after it.
-import ../game
 import ../rules/ending { Ending, Parting }
+import ../state/game
+import ../state/looking
+import ../state/saving
 import ../words/endings
 import ../words/speech
 
@@ -17,7 +19,7 @@ pub view Farewell(parting: Parting) {
     <h2>{endings.title(parting.ending)}</h2>
     <p class="epilogue">{endings.epilogue(parting.ending)}</p>
     <p class="hint found">
-      "Bog {game.walk.bog.number}. You've found {game.endings_found} of the {Ending.all.size} endings."
+      "Bog {game.walk.bog.number}. You've found {saving.endings_found} of the {Ending.all.size} endings."
     </p>
   </article>
 }
@@ -26,8 +28,8 @@ pub view Farewell(parting: Parting) {
 pub view AfterEnding() {
   if game.is_over {
     <footer class="onward ended">
-      <button class="primary look" on.click={game.look_under(not game.is_under)}>
-        if game.is_under { "Come back up" } else { "Look under the bog" }
+      <button class="primary look" on.click={looking.look_under(not looking.is_under)}>
+        if looking.is_under { "Come back up" } else { "Look under the bog" }
       </button>
       <button on.click={game.begin_next(:same_bog)}>"Walk it again"</button>
       <button on.click={game.begin_next(:another_bog)}>"Another bog"</button>

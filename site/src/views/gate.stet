@@ -1,8 +1,9 @@
 // The way to the far gate, and the choice that you make there.
 import widgets/dialog
-import ../game
 import ../rules/ending { warm_trust }
 import ../rules/talk { trust_needed }
+import ../state/game
+import ../state/looking
 import ./notebook { Evidence, GuessFields }
 
 // The panel's footer while you're in the last row.
@@ -12,16 +13,16 @@ pub view WayToGate() {
       <p class="hint">
         if game.walk.light() == 0 { "The light has gone." } else { "There's light to linger by." }
       </p>
-      <button class="primary" on.click={game.go_to_gate()}>"Go to the gate"</button>
+      <button class="primary" on.click={looking.go_to_gate()}>"Go to the gate"</button>
     </footer>
   }
 }
 
 pub view GateDialog() {
-  <dialog.Dialog class="at-gate dark" aria-labelledby="gate-title" on.close={game.leave_gate()}>
+  <dialog.Dialog class="at-gate dark" aria-labelledby="gate-title" on.close={looking.leave_gate()}>
     <header>
       <h2 id="gate-title">"He stops with his hand on the gate."</h2>
-      <button class="ghost" on.click={game.leave_gate()}>"Not yet"</button>
+      <button class="ghost" on.click={looking.leave_gate()}>"Not yet"</button>
     </header>
     <p class="hint">"Mark what you think is down there. His trust stands at {game.walk.trust}."</p>
     <GuessFields/>

@@ -1,8 +1,8 @@
 // The little mark beside a subject that says how many links it lies from the event.
-import ../game
 import ../rules/history { Ground }
 import ../rules/reckoning
 import ../rules/subjects { Subject }
+import ../state/game
 import ../words/narration
 
 pub view Mark(ground: Ground) {

@@ -1,6 +1,6 @@
 // The notebook: your guess at what happened, and the clues that you have for it.
-import ../game
 import ../rules/subjects { Kind, Trouble, of_kind }
+import ../state/game
 import ../words/narration
 import ../words/speech
 import ./marks { Known }

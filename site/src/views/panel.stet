@@ -1,6 +1,6 @@
 // The panel beside the bog, which holds the talk and the notebook.
 import widgets/tabs
-import ../game
+import ../state/game
 import ./conversation { Asides, Conversation, Gauges }
 import ./farewell { AfterEnding }
 import ./gate { WayToGate }

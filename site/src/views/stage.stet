@@ -1,9 +1,10 @@
 // The bog: its picture, and a button over each tussock.
-import ../game
 import ../picture/brush { Point }
 import ../picture/cutting
 import ../picture/places
 import ../rules/bog { Spot, all_spots }
+import ../state/game
+import ../state/looking
 import ../words/endings
 import ../words/narration
 import ./canvas { Canvas }
@@ -12,18 +13,23 @@ import ./marks { Known, Mark }
 pub view Stage() {
   live buried = cutting.lay_out(game.walk.bog.history)
 
-  <section class="stage" class.over={game.is_over} class.under={game.is_under} aria-label="The bog">
+  <section
+    class="stage"
+    class.over={game.is_over}
+    class.under={looking.is_under}
+    aria-label="The bog"
+  >
     <Canvas/>
     <div id="picture" class="picture">
       for spot in all_spots {
-        place = if game.is_under {
+        place = if looking.is_under {
           @buried[Int(game.walk.bog.layout[spot])]
         } else {
           places.tussock(spot)
         }
         <Tussock spot={spot} place={place}/>
       }
-      if game.is_under {
+      if looking.is_under {
         <p class="legend">
           "Point at a subject to follow its chain. The filled knots are the ones you raised."
         </p>
@@ -32,7 +38,7 @@ pub view Stage() {
       if not game.is_over { <Gate/> }
     </div>
     <p class="refusal" role="status">
-      if game.refusal is some(reach) { <span>{narration.refusal(reach)}</span> }
+      if looking.refusal is some(reach) { <span>{narration.refusal(reach)}</span> }
     </p>
   </section>
 }
@@ -44,7 +50,7 @@ view Gate() {
     style.left="{places.gate.x * 100.0}%"
     style.top="{places.gate.y * 100.0}%"
     tabindex={if game.walk.is_at_gate() { 0 } else { -1 }}
-    on.click={game.go_to_gate()}
+    on.click={looking.go_to_gate()}
   >
     <span class="tag">"the gate"</span>
   </button>
@@ -56,21 +62,23 @@ view Tussock(spot: Spot, place: Point) {
 
   <button
     class="plain tussock {@reach.name}"
-    class.tied={game.tied_to_view.has(@subject)}
+    class.tied={looking.tied_to_view.has(@subject)}
     style.left="{place.x * 100.0}%"
     style.top="{place.y * 100.0}%"
     aria-label={@subject.label}
     aria-describedby="tag-{spot}"
-    tabindex={if @reach == :open or game.is_under { 0 } else { -1 }}
-    on.click={if game.is_under { game.point_at(@subject) } else { game.make_move(:step(spot)) }}
-    on.pointerenter={game.point_at(@subject)}
-    on.pointerleave={game.point_at(none)}
-    on.focus={game.point_at(@subject)}
-    on.blur={game.point_at(none)}
+    tabindex={if @reach == :open or looking.is_under { 0 } else { -1 }}
+    on.click={
+      if looking.is_under { looking.point_at(@subject) } else { game.make_move(:step(spot)) }
+    }
+    on.pointerenter={looking.point_at(@subject)}
+    on.pointerleave={looking.point_at(none)}
+    on.focus={looking.point_at(@subject)}
+    on.blur={looking.point_at(none)}
   >
     <span class="tag" id="tag-{spot}">
       <span class="name">{@subject.label}</span>
-      if game.is_under {
+      if looking.is_under {
         <span class="sr-only"><Mark ground={game.walk.bog.history.ground(@subject)}/></span>
       } else {
         <Known subject={@subject}/>

@@ -1,8 +1,8 @@
 // The page's title, and the buttons beside it.
 import icons { Icon }
 import widgets/dialog
-import ../game
 import ../sound
+import ../state/game
 import ./help { Help }
 
 pub view Toolbar() {
