@@ -169,6 +169,10 @@ fn Walk.has_stepped_on(self, subject: Subject) -> Bool {
   @exchanges.any(exchange => exchange.move == :step and exchange.subject == subject)
 }
 
+fn Walk.has_confided_on(self, subject: Subject) -> Bool {
+  @exchanges.any(exchange => exchange.subject == subject and exchange.confidence is not none)
+}
+
 pub fn Walk.has_denied(self, trouble: Trouble) -> Bool {
   @exchanges.any(exchange => exchange.confidence == Statement.denial(trouble))
 }
@@ -282,36 +286,8 @@ pub fn Walk.step(edit self, to: Spot, hunch: Trouble? = none) -> Bool {
   claim @trust >= old @trust or @bog.history.ground(@bog.layout[to]) is :raw | :sore
 
   if @reach(to) != :open { return false }
-  exchange = @raising(:step, to, @bog.layout[to], hunch)
-  @exchanges.push(exchange)
-  @trust = exchange.trust_after
+  @record(:step, to, @bog.layout[to], hunch)
   true
-}
-
-// What would pass between you if you raised this subject now, standing at `spot`.
-fn Walk.raising(self, move: Move, spot: Spot, subject: Subject, hunch: Trouble?) -> Exchange {
-  ground = @bog.history.ground(subject)
-  change = trust_change(ground, move == :step and not @has_stepped_on(subject))
-  Exchange {
-    move,
-    spot,
-    subject,
-    ground,
-    hunch,
-    answer: talk.answer(@bog.history, subject, @heard_ties()),
-    confidence: @confidence(subject, @trust, hunch),
-    trust_before: @trust,
-    trust_after: (@trust + change).clamp(0, most_trust),
-  }
-}
-
-// The painful fact that he'd volunteer now. A denial goes to your hunch, unless he has denied that
-// already, or it's the truth.
-fn Walk.confidence(self, subject: Subject, trust: Trust, hunch: Trouble?) -> Statement? {
-  usual = talk.confidence(@bog.history, subject, trust)
-  marked = hunch else return usual
-  can_deny = marked != @bog.history.event.trouble and not @has_denied(marked)
-  if usual is some(:denial(_)) and can_deny { :denial(marked) } else { usual }
 }
 
 // The subjects that you may ask after now.
@@ -356,9 +332,7 @@ pub fn Walk.follow_up(edit self, subject: Subject, hunch: Trouble? = none) -> Bo
 
   spot = @spot() else return false
   if not @follow_ups().has(subject) { return false }
-  exchange = @raising(:follow_up, spot, subject, hunch)
-  @exchanges.push(exchange)
-  @trust = exchange.trust_after
+  @record(:follow_up, spot, subject, hunch)
   true
 }
 
@@ -400,24 +374,54 @@ pub fn Walk.keep_silence(edit self, hunch: Trouble? = none) -> Bool {
 
   spot = @spot() else return false
   if not @can_keep_silence() { return false }
-  subject = @bog.layout[spot]
-  trust_after = min(@trust + silence_trust, most_trust)
-  has_told = @exchanges.any(it => it.subject == subject and it.confidence is not none)
+  @record(:silence, spot, @bog.layout[spot], hunch)
+  true
+}
+
+// Adds a move that's allowed to the walk, with all that passes between you in it.
+fn Walk.record(edit self, move: Move, spot: Spot, subject: Subject, hunch: Trouble?) {
+  proved require match move {
+    :step => @reach(spot) == :open and subject == @bog.layout[spot]
+    :follow_up => @spot() == spot and @follow_ups().has(subject)
+    :silence => @spot() == spot and subject == @bog.layout[spot] and @can_keep_silence()
+  }
+
+  ground = @bog.history.ground(subject)
+  change = match move {
+    :step => trust_change(ground, not @has_stepped_on(subject))
+    :follow_up => trust_change(ground, false)
+    :silence => silence_trust
+  }
+
+  trust_after = (@trust + change).clamp(0, most_trust)
+  usual = match move {
+    :step | :follow_up => talk.confidence(@bog.history, subject, @trust)
+    :silence if @has_confided_on(subject) => none
+    :silence => talk.confidence(@bog.history, subject, trust_after)
+  }
+
   exchange = Exchange {
-    move: :silence,
+    move,
     spot,
     subject,
-    ground: @bog.history.ground(subject),
+    ground,
     hunch,
-    answer: [],
-    confidence: if has_told { none } else { @confidence(subject, trust_after, hunch) },
+    answer: if move == :silence { [] } else { talk.answer(@bog.history, subject, @heard_ties()) },
+    confidence: @turned_to_hunch(usual, hunch),
     trust_before: @trust,
     trust_after,
   }
 
   @exchanges.push(exchange)
   @trust = trust_after
-  true
+}
+
+// A denial goes to your hunch, unless he has denied that already, or it's the truth. Any other
+// painful fact stays as it is.
+fn Walk.turned_to_hunch(self, usual: Statement?, hunch: Trouble?) -> Statement? {
+  marked = hunch else return usual
+  can_deny = marked != @bog.history.event.trouble and not @has_denied(marked)
+  if usual is some(:denial(_)) and can_deny { :denial(marked) } else { usual }
 }
 
 // Ends the walk. Returns false unless you're at the gate and haven't chosen yet.
