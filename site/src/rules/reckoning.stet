@@ -10,7 +10,7 @@ pub fn felt(walk: Walk, subject: Subject) -> Ground? {
   claim (result is not none) == walk.has_raised(subject)
   claim if result is some(ground) { ground == walk.bog.history.ground(subject) }
 
-  walk.exchanges.first_where(exchange => exchange.subject == subject)?.ground
+  walk.exchanges.first_where(it => it.move != :silence and it.subject == subject)?.ground
 }
 
 pub fn chart(walk: Walk) -> Chart {
@@ -40,12 +40,14 @@ pub fn heard_with(walk: Walk, subject: Subject) -> List<Subject> {
 
 // His first answer on each subject at two links. Each of these names one of the event's subjects.
 pub fn leads(walk: Walk) -> List<Exchange> {
-  claim every lead in result { walk.exchanges.has(lead) and lead.ground == :sore }
+  claim every lead in result {
+    walk.exchanges.has(lead) and lead.move != :silence and lead.ground == :sore
+  }
 
   var found = List<Exchange>()
   for exchange in walk.exchanges {
     is_new = not found.any(earlier => earlier.subject == exchange.subject)
-    if exchange.ground == :sore and is_new { found.push(exchange) }
+    if exchange.move != :silence and exchange.ground == :sore and is_new { found.push(exchange) }
   }
 
   found

@@ -122,6 +122,11 @@ pub type Walk {
   }
   claim if @parting?.reply is some(reply) { may_say(@bog.history, reply, @trust) }
 
+  // A follow-up or a silence only comes on a tussock that you've stepped onto.
+  claim every at, it in @exchanges {
+    @exchanges[..at + 1].any(made => made.move == :step and made.spot == it.spot)
+  }
+
   // No hunch gets him to deny what really happened.
   claim every it in @exchanges {
     it.confidence != Statement.denial(@bog.history.event.trouble)
@@ -162,7 +167,7 @@ pub fn Walk.last_raised(self) -> Exchange? { @exchanges.last_where(it => it.move
 pub fn Walk.is_at_gate(self) -> Bool { @spot() is some(spot) and row(spot) == last_row }
 
 pub fn Walk.has_raised(self, subject: Subject) -> Bool {
-  @exchanges.any(exchange => exchange.subject == subject)
+  @exchanges.any(exchange => exchange.move != :silence and exchange.subject == subject)
 }
 
 fn Walk.has_stepped_on(self, subject: Subject) -> Bool {
