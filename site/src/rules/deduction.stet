@@ -1,8 +1,8 @@
 // How far each subject might lie from the event. This is given only what has passed between you,
 // and never the history, so it can't go by anything that you haven't felt or heard.
+import ./exchange { Exchange }
 import ./history { Ground, History, can_be_tied }
 import ./subjects { Subject, subject_count }
-import ./walk { Exchange }
 
 // The grounds that each subject might have, nearest first, in the order of `Subject.all`.
 type Rows = List<List<Ground>> where it.size == subject_count

@@ -1,9 +1,11 @@
 // What the notebook works out for you. It goes only by what you've felt and heard.
+import ./clues { each_clue_is_true }
 import ./deduction { Chart, agrees_with }
+import ./exchange { Exchange }
 import ./history { Ground, Tie }
 import ./subjects { Subject, Trouble }
 import ./talk { Statement }
-import ./walk { Exchange, Walk, each_clue_is_true }
+import ./walk { Walk }
 
 // The ground at a subject that you've raised.
 pub fn felt(walk: Walk, subject: Subject) -> Ground? {

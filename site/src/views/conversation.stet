@@ -1,7 +1,8 @@
 // Everything that has been said on the walk.
 import browser
+import ../rules/exchange { Exchange }
 import ../rules/talk { most_trust }
-import ../rules/walk { Exchange, daylight, most_follow_ups }
+import ../rules/walk { daylight, most_follow_ups }
 import ../state/game
 import ../words/narration
 import ../words/small_talk

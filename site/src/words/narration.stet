@@ -1,8 +1,9 @@
 // The page's own words during the walk, as opposed to his.
 import ../rules/deduction { Chart }
+import ../rules/exchange { Exchange }
 import ../rules/history { Ground }
 import ../rules/talk { Trust, trust_needed }
-import ../rules/walk { Exchange, Reach }
+import ../rules/walk { Reach }
 
 pub fn distance(ground: Ground) -> Text {
   links = ground.links else return "firm"
