@@ -53,38 +53,38 @@ fn Chart.narrowed(self, exchanges: [Exchange]) -> Chart {
   claim every subject: Subject {
     every ground: Ground {
       result.grounds(subject).has(ground)
-        == (@grounds(subject).has(ground)
-          and @fits_kind(subject, ground)
-          and exchanges.all(it => @fits_exchange(subject, ground, it))
-          and exchanges.all(it => fits_lead(subject, ground, it)))
+        == (@grounds(subject).has(ground) and fits_rules(self, subject, ground, exchanges))
     }
   }
 
   rows = Subject.all.map(subject => {
-    @grounds(subject).filter(ground => {
-      @fits_kind(subject, ground)
-        and exchanges.all(it => @fits_exchange(subject, ground, it))
-        and exchanges.all(it => fits_lead(subject, ground, it))
-    })
+    @grounds(subject).filter(ground => fits_rules(self, subject, ground, exchanges))
   })
 
   Chart { rows }
 }
 
+// Whether the notebook's three rules all leave room for this subject to have this ground.
+fn fits_rules(known: Chart, subject: Subject, ground: Ground, exchanges: [Exchange]) -> Bool {
+  fits_kind(known, subject, ground)
+    and exchanges.all(it => fits_clue(known, subject, ground, it))
+    and exchanges.all(it => fits_lead(subject, ground, it))
+}
+
 // Exactly one person, one place and one time are at 1 link, and no pastime is.
-fn Chart.fits_kind(self, subject: Subject, ground: Ground) -> Bool {
+fn fits_kind(known: Chart, subject: Subject, ground: Ground) -> Bool {
   if subject.kind == :pastime { return ground != :raw }
   rivals = Subject.all.filter(other => other.kind == subject.kind and other != subject)
   if ground == :raw {
-    rivals.all(rival => @grounds(rival).any(it => it != :raw))
+    rivals.all(rival => known.grounds(rival).any(it => it != :raw))
   } else {
-    rivals.any(rival => @is_suspect(rival))
+    rivals.any(rival => known.is_suspect(rival))
   }
 }
 
-// The two subjects that he mentions are within a link of the one that you raised, and on soft
-// ground one of them is a link nearer.
-fn Chart.fits_exchange(self, subject: Subject, ground: Ground, exchange: Exchange) -> Bool {
+// The subject that you raised has the ground that you felt. The two that he mentions are within a
+// link of it, and on soft ground one of them is a link nearer.
+fn fits_clue(known: Chart, subject: Subject, ground: Ground, exchange: Exchange) -> Bool {
   if subject == exchange.subject and ground != exchange.ground { return false }
   [first, second] = exchange.mentions() else return true
   if subject != first and subject != second { return true }
@@ -92,10 +92,11 @@ fn Chart.fits_exchange(self, subject: Subject, ground: Ground, exchange: Exchang
 
   nearer = exchange.ground.tremor + 1
   other = if subject == first { second } else { first }
-  ground == :firm or ground.tremor == nearer or @grounds(other).any(it => it.tremor == nearer)
+  ground == :firm or ground.tremor == nearer or known.grounds(other).any(it => it.tremor == nearer)
 }
 
-// One of a lead's two is at 1 link. So if they're of one kind, no other of that kind is.
+// A lead is an answer at 2 links, so one of its two is at 1 link. If they're of one kind, no other
+// of that kind is.
 fn fits_lead(subject: Subject, ground: Ground, exchange: Exchange) -> Bool {
   if ground != :raw or exchange.ground != :sore { return true }
   [first, second] = exchange.mentions() else return true
@@ -158,14 +159,14 @@ proof fn narrowing_is_safe(known: Chart, exchanges: [Exchange], history: History
   }
 
   if not exchanges.all(it => agrees_with(history, it)) or not allows(known, history) { return }
-  prove every subject: Subject { known.fits_kind(subject, history.ground(subject)) } by {
+  prove every subject: Subject { fits_kind(known, subject, history.ground(subject)) } by {
     truth_fits_kind(known, history, subject)
   }
 
   prove every subject: Subject {
-    every it in exchanges { known.fits_exchange(subject, history.ground(subject), it) }
+    every it in exchanges { fits_clue(known, subject, history.ground(subject), it) }
   } by {
-    truth_fits_exchange(known, history, subject, it)
+    truth_fits_clue(known, history, subject, it)
   }
 
   prove every subject: Subject {
@@ -175,39 +176,49 @@ proof fn narrowing_is_safe(known: Chart, exchanges: [Exchange], history: History
 
 proof fn truth_fits_kind(known: Chart, history: History, subject: Subject) {
   require allows(known, history)
-  claim known.fits_kind(subject, history.ground(subject))
+  claim fits_kind(known, subject, history.ground(subject))
 
   prove known.is_suspect(history.event.person)
   prove known.is_suspect(history.event.place)
   prove known.is_suspect(history.event.time)
 }
 
-proof fn truth_fits_exchange(known: Chart, history: History, subject: Subject, exchange: Exchange) {
+proof fn truth_fits_clue(known: Chart, history: History, subject: Subject, exchange: Exchange) {
   require allows(known, history) and agrees_with(history, exchange)
-  claim known.fits_exchange(subject, history.ground(subject), exchange)
+  claim fits_clue(known, subject, history.ground(subject), exchange)
 }
 
 // A chart that a round leaves as it was has had all that the rules can give.
 proof fn nothing_more_follows(known: Chart, exchanges: [Exchange]) {
   require known.narrowed(exchanges) == known
   claim every exchange in exchanges { has_used_clue(known, exchange) }
+  claim every exchange in exchanges { has_used_lead(known, exchange) }
   claim every subject: Subject { has_counted_off(known, subject) }
 
   prove every it in exchanges { has_used_clue(known, it) } by { clue_is_used(known, it) }
+  prove every it in exchanges { has_used_lead(known, it) } by { lead_is_used(known, it) }
   prove every it: Subject { has_counted_off(known, it) } by { kind_is_counted_off(known, it) }
 }
 
 proof fn clue_is_used(known: Chart, exchange: Exchange) {
   require every subject: Subject {
-    every ground in known.grounds(subject) { known.fits_exchange(subject, ground, exchange) }
+    every ground in known.grounds(subject) { fits_clue(known, subject, ground, exchange) }
   }
 
   claim has_used_clue(known, exchange)
 }
 
+proof fn lead_is_used(known: Chart, exchange: Exchange) {
+  require every subject: Subject {
+    every ground in known.grounds(subject) { fits_lead(subject, ground, exchange) }
+  }
+
+  claim has_used_lead(known, exchange)
+}
+
 proof fn kind_is_counted_off(known: Chart, subject: Subject) {
   require every other: Subject {
-    every ground in known.grounds(other) { known.fits_kind(other, ground) }
+    every ground in known.grounds(other) { fits_kind(known, other, ground) }
   }
 
   claim has_counted_off(known, subject)
