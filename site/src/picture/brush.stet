@@ -9,10 +9,11 @@ pub fn Point.toward(self, other: Point, share: F64) -> Point {
   Point { x: between(@x, other.x, share), y: between(@y, other.y, share) }
 }
 
-// The sizes are in CSS pixels, and `time` is in seconds.
+// The sizes are the picture's, in CSS pixels, and `time` is in seconds. The picture can be taller
+// than the canvas, which then leaves off its top.
 pub data Brush { pen: CanvasRenderingContext2D, width: F64, height: F64, time: F64, dusk: F64 }
 
-// Converts a point that's given in shares of the canvas's width and height.
+// Converts a point that's given in shares of the picture's width and height.
 pub fn Brush.pixels(self, point: Point) -> Point {
   Point { x: point.x * @width, y: point.y * @height }
 }
@@ -67,7 +68,7 @@ pub fn Brush.glow(self, center: Point, radius: F64, color: Color, opacity: F64, 
   @pen.restore()
 }
 
-// Fills the canvas's whole width between two heights. Each stop is a share of the way down.
+// Fills the picture's whole width between two heights. Each stop is a share of the way down.
 pub fn Brush.wash(self, top: F64, bottom: F64, stops: [(F64, Color)]) {
   fade = @pen.create_linear_gradient(0, top, 0, bottom)
   for (share, color) in stops { fade.add_color_stop(share, color.css()) }

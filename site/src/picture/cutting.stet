@@ -10,7 +10,7 @@ import ./brush { Brush, Point, scatter }
 import ./color { hex }
 import ./tremor
 
-// The share of the canvas's height that's left to the bog above.
+// The share of the picture's height that's left to the bog above.
 pub const surface = 0.085
 pub const event_place = Point { x: 0.5, y: 0.885 }
 
@@ -59,6 +59,8 @@ pub fn paint(brush: Brush, walk: Walk, in_view: Subject?) {
   places = lay_out(history).map(place => brush.pixels(place))
   event = brush.pixels(event_place)
   paint_peat(brush)
+  paint_captions(brush)
+  paint_flecks(brush)
   paint_event(brush, event)
 
   for tie in history.ties { paint_tie(brush, places, tie, history.ground(tie.owner)) }
@@ -79,26 +81,38 @@ pub fn paint(brush: Brush, walk: Walk, in_view: Subject?) {
   }
 }
 
+// How far down a layer begins, in pixels.
+fn layer_top(brush: Brush, ground: Ground) -> F64 { (depth(ground) - 0.042) * brush.height }
+
+// The peat, with a seam between each layer and the next.
 fn paint_peat(brush: Brush) {
   top = surface * brush.height
   brush.wash(top, brush.height + 2.0, [
     (0.0, hex(0x2c2a1a)), (0.3, hex(0x2e2015)), (1.0, hex(0x0f0908)),
   ])
-  brush.pen.font = "italic {max(11.0, 16.0 * brush.unit()).round()}px Georgia, serif"
-  for ground in Ground.all {
-    y = (depth(ground) - 0.042) * brush.height
+  for ground in Ground.all.filter(it => it != :firm) {
+    y = layer_top(brush, ground)
     seam = List.filled_by(41, step => {
       (F64(step) / 40.0 * brush.width, y + 3.0 * (F64(step) * 0.5 + y).sin())
     })
 
-    if ground != :firm { brush.line(seam, 1.0, "rgb(243 234 211 / 0.1)") }
+    brush.line(seam, 1.0, "rgb(243 234 211 / 0.1)")
+  }
+}
+
+// Each layer's number of links, at its left edge.
+fn paint_captions(brush: Brush) {
+  brush.pen.font = "italic {max(11.0, 16.0 * brush.unit()).round()}px Georgia, serif"
+  for ground in Ground.all {
     brush.pen.fill_style = tremor.color(ground).css(0.9)
 
     // In a short picture, the caption stays above the layer's knots.
-    baseline = min(y + 18.0, depth(ground) * brush.height - 3.0)
+    baseline = min(layer_top(brush, ground) + 18.0, depth(ground) * brush.height - 3.0)
     brush.pen.fill_text(narration.distance(ground), 8, baseline)
   }
+}
 
+fn paint_flecks(brush: Brush) {
   for fleck in 0..220 {
     at = brush.pixels(Point { x: scatter(fleck, 101), y: surface + scatter(fleck, 102) })
     brush.oval(at.x, at.y, 1.0 + 6.0 * scatter(fleck, 103), 0.8, "rgb(190 150 100 / 0.1)")

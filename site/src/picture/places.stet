@@ -1,4 +1,4 @@
-// Where things stand, in shares of the canvas's width and height. The labels use these too.
+// Where things stand, in shares of the picture's width and height. The labels use these too.
 import ../rules/bog { Spot, column, last_row, row }
 import ./brush { Point, scatter }
 import ./color { between }

@@ -3,7 +3,7 @@ import browser
 import ./brush { Brush, Point, ramp, scatter }
 import ./color { Tone, between, hex }
 
-// The horizon's height, as a share of the canvas's.
+// The horizon's height, as a share of the picture's.
 pub const horizon = 0.245
 pub const sun_x = 0.27
 

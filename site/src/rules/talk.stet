@@ -89,16 +89,17 @@ spec fn is_clue(history: History, subject: Subject, statement: Statement) -> Boo
     and history.ground(tie.far_end(subject)).tremor == history.ground(subject).tremor + 1
 }
 
+// One of them leads inward, if any does.
 fn ties_to_mention(history: History, subject: Subject, heard: [Tie]) -> (Tie, Tie) {
   ties = history.ties.filter(tie => tie.has(subject))
-  lead = history.inward_tie(subject) else freshest(ties, heard)
-  other = freshest(ties.filter(tie => tie != lead), heard)
+  chosen = history.inward_tie(subject) else freshest(ties, heard)
+  other = freshest(ties.filter(tie => tie != chosen), heard)
 
   // They come in a fixed order, so that the order doesn't tell which one leads inward.
-  if Int(lead.far_end(subject)) < Int(other.far_end(subject)) {
-    (lead, other)
+  if Int(chosen.far_end(subject)) < Int(other.far_end(subject)) {
+    (chosen, other)
   } else {
-    (other, lead)
+    (other, chosen)
   }
 }
 
