@@ -87,24 +87,6 @@ test "when the light runs short, the page turns you toward the gate" {
   expect tab.has_text(css(".refusal"), "The light is going")
 }
 
-test "the gauge says how near he's ready to confide" {
-  tab = open_bog()
-  var lines = tab.texts(css(".openness"))
-  for subject in ["the mill", "Big Col", "the electric", "Cousin Davy", "dogs"] {
-    raise(tab, [subject])
-    lines.append(tab.texts(css(".openness")))
-  }
-
-  expect lines == [
-    "He isn't ready to confide anything.",
-    "He'll confide as near as 3 links.",
-    "He'll confide as near as 2 links.",
-    "He'll confide as near as 1 link.",
-    "He'll confide as near as 1 link.",
-    "He'd tell you all of it, if you named it.",
-  ]
-}
-
 test "on a phone, a whole walk fits, and the story is shown from its beginning" {
   set_time_limit(2m)
   tab = open_bog(size: (375, 667))

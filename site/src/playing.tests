@@ -137,3 +137,8 @@ pub fn struck(tab: BrowserTab, question: Str) -> List<Text> {
 
 // The note over the bog about a step that couldn't be taken, if there is one.
 pub fn refusal(tab: BrowserTab) -> Text? { tab.texts(css(".refusal span")).first() }
+
+// The words of one part of the latest exchange, such as ".him".
+pub fn latest(tab: BrowserTab, part: Str) -> List<Text> {
+  tab.texts(css(".exchange:last-child {part}"))
+}

@@ -1,8 +1,6 @@
 // Everything that has been said on the walk.
 import browser
 import ../rules/exchange { Exchange }
-import ../rules/talk { most_trust }
-import ../rules/walk { daylight, most_follow_ups }
 import ../state/game
 import ../words/narration
 import ../words/small_talk
@@ -89,56 +87,4 @@ view Said(exchange: Exchange) {
     </p>
     if exchange.move != :silence { <p class="clue">{narration.clue(exchange)}</p> }
   </article>
-}
-
-// The moves that leave you on the same tussock. A button goes once it's pressed, so it hands the
-// focus to the talk.
-pub view Asides() {
-  live subjects = game.walk.follow_ups()
-
-  if not @subjects.is_empty() or game.walk.can_keep_silence() {
-    <div class="asides" role="group" aria-label="Without taking a step">
-      for subject in @subjects {
-        <button
-          on.click={
-            Window.focus("talk")
-            game.make_move(:follow_up(subject))
-          }
-        >
-          "Ask after {subject.label}"
-        </button>
-      }
-      if game.walk.can_keep_silence() {
-        <button
-          class="silence"
-          on.click={
-            Window.focus("talk")
-            game.make_move(:silence)
-          }
-        >
-          "Say nothing"
-        </button>
-      }
-    </div>
-  }
-}
-
-pub view Gauges() {
-  <div class="gauges">
-    <Gauge name="Trust" amount={game.walk.trust} most={most_trust}/>
-    <Gauge name="Steps of light" amount={game.walk.light()} most={daylight}/>
-    <Gauge name="Follow-ups" amount={game.walk.follow_ups_left()} most={most_follow_ups}/>
-    if not game.is_over {
-      <p class="hint openness">{narration.openness(game.walk.trust)}</p>
-    }
-  </div>
-}
-
-view Gauge(name: Str, amount: Int, most: Int) {
-  <div class="gauge">
-    <p>"{name} " <b>"{amount}"</b></p>
-    <div class="pips" aria-hidden="true">
-      for pip in 0..most { <i class.lit={pip < amount}></i> }
-    </div>
-  </div>
 }

@@ -1,9 +1,11 @@
 // The panel beside the bog, which holds the talk and the notebook.
 import widgets/tabs
 import ../state/game
-import ./conversation { Asides, Conversation, Gauges }
+import ./asides { Asides }
+import ./conversation { Conversation }
 import ./farewell { AfterEnding }
 import ./gate { WayToGate }
+import ./gauges { Gauges }
 import ./notebook { Notebook }
 import ./toolbar { Toolbar }
 
