@@ -1,5 +1,4 @@
 // Everything that has been said on the walk.
-import browser
 import ../rules/exchange { Exchange }
 import ../state/game
 import ../words/narration
@@ -7,41 +6,10 @@ import ../words/small_talk
 import ../words/speech
 import ./farewell { Farewell }
 import ./marks { Mark }
+import ./scrolling { TalkBox }
 
 pub view Conversation() {
-  live is_new = game.walk.exchanges.is_empty()
-  var is_too_tall = false
-  live is_following = not (@is_new or game.is_over or @is_too_tall)
-
-  task start_at_the_top {
-    run while @is_new
-    restart on game.walk.bog.number
-
-    await next_draw()
-    Window.scroll("talk", 0, 0)
-  }
-
-  // Following the talk to its end would hide the start of an exchange that doesn't fit. Only the
-  // talk is scrolled, and never the page, so that the bog stays where it was.
-  task show_the_first_line {
-    run while not @is_new and not game.is_over
-    restart on game.walk.exchanges.size, game.walk.bog.number
-
-    await next_draw()
-    top = top_of_tall_exchange()
-    @is_too_tall = top is not none
-    await next_draw()
-    if top is some(offset) { Window.scroll("talk", 0, offset) }
-  }
-
-  <div
-    id="talk"
-    class="conversation"
-    role="log"
-    aria-label="The talk"
-    tabindex="0"
-    follow={if @is_following { some(game.walk.exchanges.size) } else { none }}
-  >
+  <TalkBox>
     <div class="opening">
       <p>
         "There's one thing your uncle has never spoken of. The two of you have a bog to cross before dark."
@@ -56,16 +24,7 @@ pub view Conversation() {
     </div>
     for i, exchange in game.walk.exchanges key i { <Said exchange={exchange}/> }
     if game.walk.parting is some(parting) { <Farewell parting={parting}/> }
-  </div>
-}
-
-// How far down the talk the latest exchange's first line is, if that's out of sight from the end.
-fn top_of_tall_exchange() -> Int? {
-  talk = try document.query_selector("div#talk")
-  line = try document.query_selector("#talk > :last-child > .you")
-  below_edge = line.get_bounding_client_rect().top - talk.get_bounding_client_rect().top
-  top = try (talk.scroll_top + below_edge).floor().to_int()
-  if top < talk.scroll_height - talk.client_height { top } else { none }
+  </TalkBox>
 }
 
 view Said(exchange: Exchange) {

@@ -7,12 +7,6 @@ import ../words/endings
 import ../words/speech
 
 pub view Farewell(parting: Parting) {
-  // The ending is read from its first line, though the talk has been following its last.
-  task come_into_view {
-    await next_draw()
-    Window.scroll_to("farewell")
-  }
-
   <article id="farewell" class="exchange farewell" tabindex="-1">
     <p class="you">"“{endings.last_words(parting.choice)}”"</p>
     if parting.reply is some(reply) { <p class="him reply">"“{speech.words(reply)}”"</p> }

@@ -22,7 +22,6 @@ pub view Panel() {
     restart on game.walk
 
     @leaf = :talk
-    if game.is_over { Window.focus("farewell") }
   }
 
   <aside class="panel">

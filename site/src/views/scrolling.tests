@@ -1,6 +1,6 @@
 import test_tabs { BrowserTab, css, wait }
 import ../measuring { is_in_sight }
-import ../playing { finish, latest, offers, open_bog, raise, reload }
+import ../playing { finish, latest, offers, open_bog, raise, reload, the_truth }
 
 with test_tabs
 
@@ -94,4 +94,15 @@ test "tall and short exchanges can take turns, whether or not you read on throug
   expect is_in_sight(tab, ".exchange:last-child")
   raise(tab, ["curlews"])
   expect starts_at_the_top(tab)
+}
+
+test "back from the notebook, the ending is in sight again, and the focus stays on the tab" {
+  set_time_limit(2m)
+  tab = open_bog(size: (375, 667))
+  finish(tab, guess: the_truth, choice: "Name it")
+  if each(false, true) { reload(tab) }
+  expect is_in_sight(tab, ".farewell .you") and tab.is_focused(css(".farewell"))
+  for leaf in ["Notebook", "The talk"] { tab.click(leaf) }
+
+  expect is_in_sight(tab, ".farewell .you") and tab.is_focused("The talk")
 }
