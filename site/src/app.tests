@@ -1,5 +1,7 @@
 import test_tabs { css, wait }
-import ./playing { gauges, kind_way, open_bog, raise, refusal, suspect, the_truth }
+import ./playing {
+  ending, finish, gauges, kind_way, latest, mark_on, open_bog, raise, refusal, suspect, the_truth,
+}
 
 with test_tabs
 
@@ -9,6 +11,25 @@ test "the walk begins on the bank, with only the first row open" {
   expect tab.count(css(".tussock")) == 27 and tab.count(css(".stage .mark")) == 0
   expect tab.texts(css(".open .tag"))
     == ["the forge", "curlews", "the mill", "Big Col", "the dry summer"]
+}
+
+test "the first walk in README.md goes as it's shown there" {
+  set_time_limit(2m)
+  tab = open_bog()
+  raise(tab, ["curlews"])
+  expect mark_on(tab, "curlews") == "firm" and gauges(tab)[0] == "4"
+  raise(tab, ["cutting turf"])
+  expect latest(tab, ".gesture")[0].starts_with("The ground shudders.") and gauges(tab)[0] == "3"
+  expect latest(tab, ".clue") == ["So the chapel or the big wind must be at 1 link."]
+  tab.click("Ask after the big wind")
+  expect mark_on(tab, "the big wind") == "3 links" and mark_on(tab, "the chapel") == "1"
+  tab.click("Say nothing")
+  expect latest(tab, ".confidence q") == ["You can't put a thing back in your mouth."]
+  expect gauges(tab)[0] == "5"
+  way = ["your mother", "the fiddle", "potatoes", "the winter he left"]
+  finish(tab, way: way, guess: the_truth, choice: "Name it")
+  expect way.all(subject => mark_on(tab, subject) == "firm") and gauges(tab)[0] == "10"
+  expect ending(tab) == "Out of the ground"
 }
 
 test "each step shows its links, its answer and what it did to his trust" {
