@@ -37,7 +37,16 @@ pub fn heard_with(walk: Walk, subject: Subject) -> List<Subject> {
     })
   }
 
-  walk.heard_ties().filter(tie => tie.has(subject)).map(tie => tie.far_end(subject))
+  far_ends(walk.heard_ties(), subject)
+}
+
+fn far_ends(ties: [Tie], subject: Subject) -> List<Subject> {
+  claim every other: Subject {
+    result.has(other)
+      == (ties.has(Tie { owner: subject, other }) or ties.has(Tie { owner: other, other: subject }))
+  }
+
+  ties.filter(tie => tie.has(subject)).map(tie => tie.far_end(subject))
 }
 
 // His first answer on each subject at two links. Each of these names one of the event's subjects.
